@@ -1,0 +1,3 @@
+# The Misprinted Parrot
+
+An alignment puzzle for the terminal. SPEC.md describes it.
