@@ -1,6 +1,4 @@
-fn plates_with(column: Int, row: Int, inks: Inks) -> Plates {
-  List.filled_by(area, cell => if cell == row * side + column { inks } else { Inks {} })
-}
+import ./samples { plates_with }
 
 // Lists the cells that aren't bare, as column, row and shade.
 fn marks(picture: Picture) -> List<(Int, Int, Shade)> {
@@ -10,7 +8,7 @@ fn marks(picture: Picture) -> List<(Int, Int, Shade)> {
 }
 
 fn red_dot_at(position: Position) -> List<(Int, Int, Shade)> {
-  marks(print(plates_with(7, 1, Inks { red: true }), Layout { red: position }))
+  marks(print(plates_with([(7, 1, Inks { red: true })]), Layout { red: position }))
 }
 
 test "a plate slides along the sheet" {
@@ -34,7 +32,7 @@ test "ink that misses the sheet doesn't come back on the other side" {
 }
 
 test "moving a plate uncovers what the others laid" {
-  plates = plates_with(8, 8, Inks { red: true, yellow: true, blue: true, black: true })
+  plates = plates_with([(8, 8, Inks { red: true, yellow: true, blue: true, black: true })])
   aside = Position { right: 1 }
   expect marks(artwork(plates)) == [(8, 8, :black)]
   expect marks(print(plates, Layout { black: aside })) == [(8, 8, :purple), (9, 8, :black)]
@@ -43,7 +41,7 @@ test "moving a plate uncovers what the others laid" {
 }
 
 test "differences are counted by the cell" {
-  plates = plates_with(8, 8, Inks { red: true })
+  plates = plates_with([(8, 8, Inks { red: true })])
   expect count_differences(artwork(plates), artwork(plates)) == 0
   expect count_differences(artwork(plates), print(plates, Layout { red: Position { down: 1 } }))
     == 2

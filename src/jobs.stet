@@ -1,0 +1,99 @@
+// A job is a parrot whose plates have slipped in secret. This module generates them.
+import random
+import ./birds
+import ./inks { Ink }
+import ./press { Layout, Picture, Plates, Position, artwork, print, side }
+
+// The farthest that a plate slips along each edge of the sheet, at any level.
+pub const max_slip = 3
+
+// The farthest that the player can slide a plate. That takes it clear of the sheet however it
+// slipped, so going farther would show nothing new.
+pub const travel = side + max_slip
+
+pub table Level | farthest_slip: Int | turned_plates: Size | sheets: Size {
+  apprentice    | 1                  | 0                   | 6
+  journeyman    | 2                  | 1                   | 5
+  master        | 3                  | 3                   | 3
+}
+
+pub type Job { title: Text, plates: Plates, slips: Layout }
+  claim is_within(@slips, max_slip)
+  claim print(@plates, @slips) != artwork(@plates)
+
+  // Putting any one plate right would change the first proof.
+  claim every plate: Ink {
+    print(@plates, @slips) != print(@plates, @slips.replacing(plate, Position {}))
+  }
+
+pub fn is_within(layout: Layout, limit: Size) -> Bool {
+  claim result == every plate: Ink {
+    -limit <= layout.of(plate).right <= limit and -limit <= layout.of(plate).down <= limit
+  }
+
+  Ink.all.all(plate => {
+    position = layout.of(plate)
+    -limit <= position.right <= limit and -limit <= position.down <= limit
+  })
+}
+
+// Returns none if a plate has slipped too far, or a slip would leave no trace on the first proof.
+pub fn Job.of(title: Str, plates: Plates, slips: Layout) -> Job? {
+  if not is_within(slips, max_slip) { return none }
+
+  first_proof = print(plates, slips)
+  if first_proof == artwork(plates) { return none }
+  if Ink.all.any(plate => print(plates, slips.replacing(plate, Position {})) == first_proof) {
+    return none
+  }
+
+  Job { title, plates, slips }
+}
+
+pub fn Job.name(self) -> Str { @title }
+
+pub fn Job.parrot(self) -> Picture { artwork(@plates) }
+
+// The player's settings count from wherever the plates slipped to.
+pub fn Job.proof_with(self, settings: Layout) -> Picture { print(@plates, @slips.plus(settings)) }
+
+pub proof fn first_proof_is_a_misprint(job: Job) { claim job.proof_with(Layout {}) != job.parrot() }
+
+// Returns the settings that undo the slips. Others may print the parrot too.
+pub fn Job.remedy(self) -> Layout {
+  claim @proof_with(result) == @parrot()
+  claim is_within(result, travel)
+
+  Layout {
+    red: @slips.red.opposite(),
+    yellow: @slips.yellow.opposite(),
+    blue: @slips.blue.opposite(),
+    black: @slips.black.opposite(),
+  }
+}
+
+// The same number and level always give the same job.
+pub fn generate(number: u64, level: Level) -> Job {
+  var rng = random.new(number)
+  bird = birds.choose(edit rng)
+  plates = bird.plates()
+  loop {
+    if Job.of(bird.plumage.title, plates, propose_slips(edit rng, level)) is some(job) {
+      return job
+    }
+  }
+}
+
+fn propose_slips(edit rng: random.Rng, level: Level) -> Layout {
+  turned = rng.sample(Ink.all, level.turned_plates)
+  var slips = Layout {}
+  for plate in Ink.all {
+    slips = slips.replacing(plate, Position {
+      right: rng.between(-level.farthest_slip, level.farthest_slip),
+      down: rng.between(-level.farthest_slip, level.farthest_slip),
+      turns: if turned.has(plate) { rng.between(1, 3) } else { 0 },
+    })
+  }
+
+  slips
+}

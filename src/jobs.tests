@@ -1,0 +1,59 @@
+import ./inks { Inks }
+import ./samples { four_dots, plates_with }
+
+const up = Position { down: -1 }
+const down = Position { down: 1 }
+const right = Position { right: 1 }
+const all_right = Layout { red: right, yellow: right, blue: right, black: right }
+
+fn is_accepted(plates: Plates, slips: Layout) -> Bool { Job.of("dots", plates, slips) is not none }
+
+test "slips that show are accepted, as far as the limit" {
+  expect is_accepted(four_dots(), all_right)
+  expect is_accepted(four_dots(), Layout { ..all_right, red: Position { right: 3, down: -3 } })
+  expect not is_accepted(four_dots(), Layout { ..all_right, red: Position { right: 4 } })
+}
+
+test "a plate that hasn't moved is rejected" {
+  expect not is_accepted(four_dots(), all_right.replacing(each(Ink.all), Position {}))
+}
+
+test "a turn that leaves a plate looking the same is rejected" {
+  expect not is_accepted(four_dots(), Layout { ..all_right, red: Position { turns: each(1..4) } })
+}
+
+test "a slip that stays under black is rejected" {
+  plates = plates_with([
+    (8, 8, Inks { red: true, black: true }),
+    (7, 8, Inks { black: true }),
+    (4, 4, Inks { yellow: true }),
+    (12, 4, Inks { blue: true }),
+  ])
+
+  expect not is_accepted(plates, all_right)
+  expect is_accepted(plates, Layout { ..all_right, red: down })
+}
+
+test "yellow that slips from purple to purple is rejected" {
+  plates = plates_with([
+    (8, 8, Inks { red: true, yellow: true, blue: true }),
+    (7, 8, Inks { red: true, blue: true }),
+    (4, 12, Inks { black: true }),
+  ])
+
+  expect not is_accepted(plates, all_right)
+  expect is_accepted(plates, Layout { ..all_right, yellow: up })
+}
+
+test "a job has the slips that its level promises" (number: u64, level: Level) {
+  job = generate(number, level)
+  expect is_within(job.slips, level.farthest_slip)
+  expect Ink.all.all(plate => job.slips.of(plate) != Position {})
+  expect Ink.all.count(plate => job.slips.of(plate).turns != 0) == level.turned_plates
+  expect job == generate(number, level)
+}
+
+test "different numbers give different jobs" {
+  first_proofs = List.filled_by(50, n => generate(u64(n), :master).proof_with(Layout {}))
+  expect Set.of(first_proofs).size == 50
+}
