@@ -1,0 +1,104 @@
+// Reads what the player types. A line is understood whole, or not at all.
+import ./inks { Ink }
+import ./jobs { travel }
+import ./press { Position }
+
+pub type Command =
+  | adjust(Ink, Position)
+  | reset(Ink?)  // none stands for all four plates
+  | settings
+  | proof
+  | look(Int?)  // none stands for the latest proof
+  | mixing_table
+  | help
+  | give_up
+  | quit
+  | blank
+
+pub type Mistake = unknown_command | no_move | unknown_move(Text) | bad_count(Text)
+
+// No longer slide could leave a plate within its travel.
+pub const max_count = 2 * travel
+
+table Move | key: Str | columns: Int | rows: Int | turns: Int {
+  left     | "l"      | -1           | 0         | 0
+  right    | "r"      | 1            | 0         | 0
+  up       | "u"      | 0            | -1        | 0
+  down     | "d"      | 0            | 1         | 0
+  cw       | "cw"     | 0            | 0         | 1
+  ccw      | "ccw"    | 0            | 0         | 3
+}
+
+pub fn parse(line: Str) -> Command {
+  lowered = line.lower_ascii()
+  words = lowered.words().list()
+  first = words.first() else return :blank
+  if plate_named(first) is some(plate) { return :adjust(plate, parse_moves(words[1..])) }
+
+  match words {
+    ["reset"] => :reset(none)
+    ["reset", name] => :reset(plate_named(name) else fail Mistake.unknown_command)
+    ["settings" | "s"] => :settings
+    ["proof" | "p"] => :proof
+    ["look"] => :look(none)
+    ["look", number] => :look(number.to_int() else fail Mistake.unknown_command)
+    ["table" | "t"] => :mixing_table
+    ["help" | "h" | "?"] => :help
+    ["give", "up"] => :give_up
+    ["quit" | "q"] => :quit
+    else => fail Mistake.unknown_command
+  }
+}
+
+fn plate_named(word: Str) -> Ink? {
+  Ink.all.first_where(ink => word == ink.name or word == ink.key)
+}
+
+// Adds up moves such as `left 2 up cw`, where a move with no count is made once.
+fn parse_moves(words: [Str]) -> Position {
+  if words.is_empty() { fail Mistake.no_move }
+
+  var total = Position {}, at = 0
+  while at < words.size {
+    word = words[at]
+    move = Move.all.first_where(known => word == known.name or word == known.key)
+      else fail Mistake.unknown_move(word)
+    at += 1
+
+    var count = 1
+    if words.get(at) is some(next) and not next[0].is_letter() {
+      count = parse_count(next)
+      at += 1
+    }
+
+    total = total.plus(Position {
+      right: move.columns * count,
+      down: move.rows * count,
+      turns: move.turns * count % 4,
+    })
+  }
+
+  total
+}
+
+fn parse_count(word: Str) -> Int {
+  if word.parse_digits(10) is some(count) and 1 <= count <= max_count { return Int(count) }
+  fail Mistake.bad_count(word)
+}
+
+// Writes a position as the moves that would reach it, so that the player can type them back.
+pub fn moves_for(position: Position) -> Text {
+  var moves = List<Text>()
+  if position.right < 0 { moves.push("left {-position.right}") }
+  if position.right > 0 { moves.push("right {position.right}") }
+  if position.down < 0 { moves.push("up {-position.down}") }
+  if position.down > 0 { moves.push("down {position.down}") }
+  match position.turns {
+    0 => {}
+    1 => moves.push("cw")
+    2 => moves.push("cw 2")
+    else => moves.push("ccw")
+  }
+
+  if moves.is_empty() { "untouched" } else { moves.join(" ") }
+}

@@ -1,0 +1,56 @@
+test "each move goes the way that it says" {
+  expect parse("red left") == :adjust(:red, Position { right: -1 })
+  expect parse("yellow right 2") == :adjust(:yellow, Position { right: 2 })
+  expect parse("blue up 3") == :adjust(:blue, Position { down: -3 })
+  expect parse("black down 40") == :adjust(:black, Position { down: 40 })
+  expect parse("red cw") == :adjust(:red, Position { turns: 1 })
+  expect parse("red ccw") == :adjust(:red, Position { turns: 3 })
+  expect parse("red ccw 6") == :adjust(:red, Position { turns: 2 })
+}
+
+test "moves add up, and can be short or in capitals" {
+  expect parse("  K l 2\tU cw R ") == :adjust(:black, Position { right: -1, down: -1, turns: 1 })
+  expect parse("r r") == :adjust(:red, Position { right: 1 })
+  expect parse("b d") == :adjust(:blue, Position { down: 1 })
+}
+
+test "the other commands" {
+  expect parse(each("", " \t")) == :blank
+  expect parse("reset") == :reset(none)
+  expect parse("reset y") == :reset(:yellow)
+  expect parse("settings") == :settings
+  expect parse("p") == :proof
+  expect parse("look") == :look(none)
+  expect parse("look 2") == :look(2)
+  expect parse("table") == :mixing_table
+  expect parse("?") == :help
+  expect parse("Give Up") == :give_up
+  expect parse("quit") == :quit
+}
+
+test "a line with a mistake anywhere in it is refused" {
+  expect parse(each("green left", "proof now", "reset green", "look here")) fails :unknown_command
+  expect parse("red") fails :no_move
+  expect parse("red left 2 sideways") fails :unknown_move("sideways")
+  expect parse("red left 2 3") fails :unknown_move("3")
+}
+
+test "a count is a whole number in range" {
+  count = each("0", "-1", "41", "1.5", "2x", "99999999999999999999999")
+  expect parse("red left {count}") fails :bad_count(count)
+}
+
+type Slide = Int where -travel <= it <= travel
+
+test "written moves can be typed back" (right: Slide, down: Slide, turns: press.QuarterTurns) {
+  position = Position { right, down, turns }
+  if position == Position {} {
+    expect moves_for(position) == "untouched"
+  } else {
+    expect parse("blue {moves_for(position)}") == :adjust(:blue, position)
+  }
+}
+
+test "no line makes the parser panic" (line: Text) {
+  _ = parse(each("", "red ", "red left ", "look ") + line) catch _ {}
+}
