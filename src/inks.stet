@@ -19,6 +19,8 @@ pub fn Inks.has(self, ink: Ink) -> Bool {
   }
 }
 
+pub fn Inks.list(self) -> List<Ink> { Ink.all.filter(ink => @has(ink)) }
+
 // What the eye sees. One colored ink alone has a small letter, so that mixtures stand out.
 pub table Shade | letter: Str {
   paper         | "."
@@ -66,5 +68,5 @@ pub fn color_mixtures() -> List<Inks> {
     }
   }
 
-  mixtures.sorted_by(inks => Ink.all.count(ink => inks.has(ink)))
+  mixtures.sorted_by(inks => inks.list().size)
 }
