@@ -1,7 +1,36 @@
 // The Misprinted Parrot. This is the only module that reads or prints.
-import ./view
+import cli
+import io
+import ./jobs { Level }
+import ./session { Session }
+
+// Fresh job numbers are short, so that they're easy to pass on. Any u64 can be asked for.
+const fresh_jobs = 1_000_000
+
+// Line up four slipped color plates to print a parrot.
+data Options {
+  level: Level = :journeyman,  // how badly the plates have slipped
+  job: u64?,                   // the number of a job to play, in place of a random one
+}
+
+Options is cli.Cli { level as "-l --level", job as "-j --job NUMBER" }
+
+fn play(options: Options) {
+  number = options.job else u64(Random.below(fresh_jobs))
+  var session = Session(number, options.level), input = io.stdin()
+  Console.print(session.opening())
+
+  while input.read_line() is some(line) {
+    reply = session.answer(line.utf8_lossy())
+    if reply.text is some(text) { Console.print(text) }
+    if reply.is_last { return }
+  }
+
+  Console.print(session.farewell())
+}
 
 fn main() -> u8 {
-  Console.print(view.mixing_table())
+  options = cli.read<Options>("parrot") catch e { return cli.report(e) }
+  play(options) catch e { return io.report(2, "parrot: {e}") }
   0
 }

@@ -1,8 +1,83 @@
 // These tests run the real main on a simulated machine.
-import server/scenarios { run_command }
+import server/scenarios { becomes_true, run_command, start_command }
 
-test "it prints the mixing table" with scenarios {
-  scenarios.run(main, autostart: false, () => {
-    expect run_command("").stdout.contains("G green   yellow + blue")
+const job_7_answer = "red right 2 down 2\nyellow down 2\nblue up\nblack left 2 up 2 cw 2\n"
+const job_7_again = "To try this job again, start with --job 7 --level journeyman\n"
+
+fn with_game(scene: fn()) { scenarios.run(main, autostart: false, scene) }
+
+fn played(arguments: Str, input: [u8]) -> Text {
+  result = run_command(arguments, input: input)
+  expect result.exit_code == 0 and result.stderr == ""
+  result.stdout
+}
+
+test "a game opens with the mixing table and a free proof" with scenarios {
+  with_game(() => {
+    output = played("--job 7", "")
+    expect output.contains("G green   yellow + blue")
+    expect output.contains("Job 7 (journeyman): the eclectus.")
+    expect output.ends_with("126 cells are wrong. You have 5 sheets left.\n{job_7_again}")
+    expect played("--job 7", "quit\nproof\n") == output
+  })
+}
+
+test "a game that's won" with scenarios {
+  with_game(() => {
+    expect played("--job 7", "{job_7_answer}proof\nhelp\n").ends_with("""
+      0 cells are wrong. You have 4 sheets left.
+      "First pull! First pull!" You win, with 1 of 5 sheets used.
+
+      """)
+    expect played("--job 7", "b cw\np\n".repeat(3) + "b l\np\nreset\n{job_7_answer}p")
+      .ends_with("\"Close one! Close one!\" You win, with 5 of 5 sheets used.\n")
+  })
+}
+
+test "a game that's lost or given up ends with the answer" with scenarios {
+  with_game(() => {
+    answer = """
+        red    right 2 down 2
+        yellow down 2
+        blue   up 1
+        black  left 2 up 2 cw 2
+      {job_7_again}
+      """
+
+    lost = played("--job 7", "red left\nproof\n".repeat(6))
+    expect lost.contains("PROOF 5") and not lost.contains("PROOF 6")
+    expect lost.contains("That was the last sheet.") and lost.ends_with(answer)
+    expect played("--job 7", "red left\ngive up\n").ends_with(answer)
+  })
+}
+
+test "a random job can be played again by its number" with scenarios {
+  with_game(() => {
+    first = played("--level master", "")
+    arguments = first.cut_text("start with ").1 else panic("no way to replay")
+    expect played(arguments.trim(), "") == first
+  })
+}
+
+test "each line is answered before the next is typed" with scenarios {
+  with_game(() => {
+    process = start_command("--job 7")
+    expect becomes_true(1s, () => process.stdout().ends_with("5 sheets left.\n"))
+    process.type_text("red left\r\n")
+    expect becomes_true(1s, () => process.stdout().ends_with("red    left 1\n"))
+    process.type_text("quit\n")
+    expect process.wait_for_exit(1s) == 0
+  })
+}
+
+test "bytes that aren't text are only a mistake" with scenarios {
+  with_game(() => {
+    expect played("", [0xff, 0, '\n']).contains("That isn't a command.")
+  })
+}
+
+test "a bad option exits with 2" with scenarios {
+  with_game(() => {
+    expect run_command(each("--level wizard", "--job -1", "--job x")).exit_code == 2
   })
 }

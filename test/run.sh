@@ -1,6 +1,20 @@
 #!/bin/sh
-# Tries the built program, $PROGRAM.
+# Plays the built program, $PROGRAM. It runs in an empty folder.
 set -e
 
-"$PROGRAM" < /dev/null > out
-grep -q 'THE MIXING TABLE' out
+# The answer that's shown after giving up wins when it's typed back.
+for level in apprentice journeyman master; do
+  for job in 0 1 2 3 18446744073709551615; do
+    echo 'give up' | "$PROGRAM" --job $job --level $level > out
+    { tail -n 5 out | head -n 4; echo proof; } > answer
+    "$PROGRAM" --job $job --level $level < answer > out
+    grep -q 'You win, with 1 of' out
+  done
+done
+
+# A very long line, and very many lines.
+{ printf red; yes ' left right' | head -n 500000 | tr -d '\n'; echo ' up'; } > long
+"$PROGRAM" < long > out
+grep -q '^  red    up 1$' out
+yes 'blue cw' | head -n 200000 | "$PROGRAM" > out
+test "$(grep -c '^  blue   untouched$' out)" = 50000

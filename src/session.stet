@@ -1,0 +1,165 @@
+// The conversation with the player: a line comes in, and whole lines go out.
+import printf
+import ./commands { Command, Mistake, max_count, moves_for }
+import ./game { Game, Refusal }
+import ./inks { Ink }
+import ./jobs { Level, travel }
+import ./press { Layout, count_differences }
+import ./view
+
+pub type Session { game: Game, number: u64, level: Level }
+
+// `text` is none if there's nothing to say.
+pub data Reply { text: Text?, is_last: Bool = false }
+
+const help = """
+  Make your proof look exactly like the parrot. Only `proof` costs a sheet.
+    red left 2 up   slide a plate left, right, up or down (or: r l 2 u)
+    blue cw         turn a plate a quarter clockwise; also ccw, and cw 2
+    proof           print the plates as they now stand (p)
+    look [N]        see the latest proof again, or proof N
+    settings        list your moves so far (s)
+    reset [PLATE]   take back your moves for one plate, or for all four
+    table           show the mixing table (t)
+    give up         see the answer; quit (q) leaves without it
+  The plates are red, yellow, blue and black (r, y, b, k). Each turns on its own
+  middle, which is cell 0, 0 when it's lined up. Ink off the sheet is lost.
+  """
+
+const lament = "That was the last sheet. The parrot looks at you, more or less."
+
+pub fn Session.new(number: u64, level: Level) -> Session {
+  Session { game: Game(jobs.generate(number, level), level.sheets), number, level }
+}
+
+pub fn Session.opening(self) -> Text {
+  turned = match @level.turned_plates {
+    0 => "none has"
+    1 => "one has also"
+    else => "{@level.turned_plates} have also"
+  }
+
+  slip = @level.farthest_slip.with_noun("cell", "cells")
+  """
+    THE MISPRINTED PARROT
+
+    {view.mixing_table()}
+
+    {help}
+
+    Job {@number} ({@level.name}): the {@game.job.name()}.
+    Each plate has slipped up to {slip} each way, and {turned} turned.
+
+    {@show_proof(0)}
+    """
+}
+
+pub fn Session.answer(edit self, line: Str) -> Reply {
+  command = commands.parse(line) catch mistake { return Reply { text: explain_mistake(mistake) } }
+  @obey(command) catch refusal { Reply { text: explain_refusal(refusal) } }
+}
+
+fn Session.obey(edit self, command: Command) -> Reply {
+  match command {
+    :adjust(plate, change) => {
+      @game.adjust(plate, change)
+      Reply { text: setting_line(@game.settings, plate) }
+    }
+    :reset(chosen) => {
+      for plate in Ink.all {
+        if chosen is none or chosen == plate { @game.reset(plate) }
+      }
+
+      Reply { text: list_settings(@game.settings) }
+    }
+    :proof => {
+      @game.pull_proof()
+      @judge_proof()
+    }
+    :look(number) => Reply { text: @look(number else @game.latest()) }
+    :settings => Reply { text: list_settings(@game.settings) }
+    :mixing_table => Reply { text: view.mixing_table() }
+    :help => Reply { text: help }
+    :give_up => Reply { text: @reveal_answer(), is_last: true }
+    :quit => Reply { text: @farewell(), is_last: true }
+    :blank => Reply { text: none }
+  }
+}
+
+fn Session.look(self, number: Int) -> Text {
+  if not (0 <= number <= @game.latest()) {
+    return "There's no proof {number}. The first is 0, and the latest is {@game.latest()}."
+  }
+
+  "{@show_proof(number)}\nIt was pulled with:\n{list_settings(@game.pulled[number])}"
+}
+
+fn Session.judge_proof(self) -> Reply {
+  sheet = @show_proof(@game.latest())
+  match @game.outcome() {
+    :playing => Reply { text: sheet }
+    :won => Reply { text: "{sheet}\n{@praise()}", is_last: true }
+    :out_of_sheets => Reply { text: "{sheet}\n{lament}\n{@reveal_answer()}", is_last: true }
+  }
+}
+
+fn Session.show_proof(self, number: Int) -> Text {
+  parrot = @game.job.parrot()
+  proof = @game.picture(number)
+  wrong = count_differences(parrot, proof).with_noun("cell is", "cells are")
+  """
+    {view.side_by_side(parrot, proof, "PROOF {number}")}
+       {view.legend()}
+    {wrong} wrong. You have {@game.sheets_left().with_noun("sheet", "sheets")} left.
+    """
+}
+
+fn Session.praise(self) -> Text {
+  squawk = if @game.latest() == 1 {
+    "First pull! First pull!"
+  } else if @game.sheets_left() == 0 {
+    "Close one! Close one!"
+  } else {
+    "Pretty Polly! Pretty Polly!"
+  }
+
+  "\"{squawk}\" You win, with {@game.latest()} of {@game.stock} sheets used."
+}
+
+fn Session.reveal_answer(self) -> Text {
+  "From the first proof, these moves would have lined it up:\n"
+    + "{list_settings(@game.job.remedy())}\n{@farewell()}"
+}
+
+pub fn Session.farewell(self) -> Text {
+  "To try this job again, start with --job {@number} --level {@level.name}"
+}
+
+fn list_settings(settings: Layout) -> Text {
+  Ink.all.map(plate => setting_line(settings, plate)).join("\n")
+}
+
+fn setting_line(settings: Layout, plate: Ink) -> Text {
+  "  {plate.name.pad_end(6)} {moves_for(settings.of(plate))}"
+}
+
+fn explain_mistake(mistake: Mistake) -> Text {
+  match mistake {
+    :unknown_command => "That isn't a command. Type help to see them."
+    :no_move => "Say how the plate should move, as in: red left 2"
+    :unknown_move(word) => "{quoted(word)} isn't a move. Use left, right, up, down, cw or ccw."
+    :bad_count(word) => "{quoted(word)} isn't a count from 1 to {max_count}."
+  }
+}
+
+fn quoted(word: Str) -> Text { "\"{printf.replace_control_chars(word)}\"" }
+
+fn explain_refusal(refusal: Refusal) -> Text {
+  match refusal {
+    :too_far(plate) =>
+      "The {plate.name} plate can't go more than {travel} cells from where it began."
+    :already_pulled(number) =>
+      "Proof {number} had these settings, so keep the sheet. Type: look {number}"
+    :game_over => "This job is finished."
+  }
+}
