@@ -1,8 +1,10 @@
 // The Misprinted Parrot. This is the only module that reads or prints.
 import cli
 import io
+import terminal
 import ./jobs { Level }
 import ./session { Session }
+import ./view { Style }
 
 // Fresh job numbers are short, so that they're easy to pass on. Any u64 can be asked for.
 const fresh_jobs = 1_000_000
@@ -11,13 +13,19 @@ const fresh_jobs = 1_000_000
 data Options {
   level: Level = :journeyman,  // how badly the plates have slipped
   job: u64?,                   // the number of a job to play, in place of a random one
+  plain: Bool,                 // print letters with no color
 }
 
 Options is cli.Cli { level as "-l --level", job as "-j --job NUMBER" }
 
+fn choose_style(options: Options) -> Style {
+  has_colors = terminal.palette(:output) is :ansi256 | :true_color
+  if has_colors and not options.plain { :colored } else { :plain }
+}
+
 fn play(options: Options) {
   number = options.job else u64(Random.below(fresh_jobs))
-  var session = Session(number, options.level), input = io.stdin()
+  var session = Session(number, options.level, choose_style(options)), input = io.stdin()
   Console.print(session.opening())
 
   while input.read_line() is some(line) {

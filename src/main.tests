@@ -15,7 +15,7 @@ fn played(arguments: Str, input: [u8]) -> Text {
 test "a game opens with the mixing table and a free proof" with scenarios {
   with_game(() => {
     output = played("--job 7", "")
-    expect output.contains("G green   yellow + blue")
+    expect output.contains("G  green   yellow + blue")
     expect output.contains("Job 7 (journeyman): the eclectus.")
     expect output.ends_with("126 cells are wrong. You have 5 sheets left.\n{job_7_again}")
     expect played("--job 7", "quit\nproof\n") == output
@@ -79,5 +79,35 @@ test "bytes that aren't text are only a mistake" with scenarios {
 test "a bad option exits with 2" with scenarios {
   with_game(() => {
     expect run_command(each("--level wizard", "--job -1", "--job x")).exit_code == 2
+  })
+}
+
+fn shown_on_terminal(arguments: Str) -> Text {
+  process = start_command("TERM=xterm-256color {arguments}", has_terminal: true)
+  process.type_text("quit\r")
+  expect process.wait_for_exit(1s) == 0
+  process.stdout()
+}
+
+fn without_colors(text: Str) -> Text {
+  var kept = "", in_escape = false
+  for char in text.chars {
+    if char == '\u{1b}' { in_escape = true }
+    if not in_escape { kept.push_char(char) }
+    if char == 'm' { in_escape = false }
+  }
+
+  kept
+}
+
+test "color is for a terminal that wants it, and changes none of the letters" with scenarios {
+  with_game(() => {
+    plain = shown_on_terminal("--job 7 --plain")
+    colored = shown_on_terminal("--job 7")
+    expect not plain.contains("\u{1b}")
+    expect colored.contains("\u{1b}[38;5;224;48;5;160mr \u{1b}[0m")
+    expect without_colors(colored).words().list() == plain.words().list()
+    expect shown_on_terminal("NO_COLOR=1 --job 7") == plain
+    expect not played("TERM=xterm-256color --job 7", "").contains("\u{1b}")
   })
 }

@@ -5,9 +5,9 @@ import ./game { Game, Refusal }
 import ./inks { Ink }
 import ./jobs { Level, travel }
 import ./press { Layout, count_differences }
-import ./view
+import ./view { Style }
 
-pub type Session { game: Game, number: u64, level: Level }
+pub type Session { game: Game, number: u64, level: Level, style: Style }
 
 // `text` is none if there's nothing to say.
 pub data Reply { text: Text?, is_last: Bool = false }
@@ -28,8 +28,8 @@ const help = """
 
 const lament = "That was the last sheet. The parrot looks at you, more or less."
 
-pub fn Session.new(number: u64, level: Level) -> Session {
-  Session { game: Game(jobs.generate(number, level), level.sheets), number, level }
+pub fn Session.new(number: u64, level: Level, style: Style = :plain) -> Session {
+  Session { game: Game(jobs.generate(number, level), level.sheets), number, level, style }
 }
 
 pub fn Session.opening(self) -> Text {
@@ -43,7 +43,7 @@ pub fn Session.opening(self) -> Text {
   """
     THE MISPRINTED PARROT
 
-    {view.mixing_table()}
+    {view.mixing_table(@style)}
 
     {help}
 
@@ -78,7 +78,7 @@ fn Session.obey(edit self, command: Command) -> Reply {
     }
     :look(number) => Reply { text: @look(number else @game.latest()) }
     :settings => Reply { text: list_settings(@game.settings) }
-    :mixing_table => Reply { text: view.mixing_table() }
+    :mixing_table => Reply { text: view.mixing_table(@style) }
     :help => Reply { text: help }
     :give_up => Reply { text: @reveal_answer(), is_last: true }
     :quit => Reply { text: @farewell(), is_last: true }
@@ -108,7 +108,7 @@ fn Session.show_proof(self, number: Int) -> Text {
   proof = @game.picture(number)
   wrong = count_differences(parrot, proof).with_noun("cell is", "cells are")
   """
-    {view.side_by_side(parrot, proof, "PROOF {number}")}
+    {view.side_by_side(parrot, proof, "PROOF {number}", @style)}
        {view.legend()}
     {wrong} wrong. You have {@game.sheets_left().with_noun("sheet", "sheets")} left.
     """

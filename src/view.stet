@@ -1,18 +1,42 @@
 // Turns the game's values into the lines that the player reads.
-import ./inks { Inks, color_mixtures, mix }
+import ./inks { Inks, Shade, color_mixtures, mix }
 import ./press { Picture, side }
 
+// Color only tints the letters, so a player without it sees all of the same information.
+pub type Style = plain | colored
+
+// The letter's color and its background, in a terminal's palette of 256.
+table tint(shade: Shade) -> (Int, Int) {
+  :paper  => (250, 231)
+  :red    => (224, 160)
+  :yellow => (94, 226)
+  :blue   => (153, 26)
+  :orange => (52, 208)
+  :green  => (194, 28)
+  :purple => (225, 91)
+  :black  => (244, 16)
+}
+
+// A cell is two columns wide, so that it's about square and a turned plate keeps its shape.
+fn draw_cell(shade: Shade, style: Style) -> Text {
+  (letter, background) = tint(shade)
+  match style {
+    :plain => "{shade.letter} "
+    :colored => "\u{1b}[38;5;{letter};48;5;{background}m{shade.letter} \u{1b}[0m"
+  }
+}
+
 // The table is worked out by the same function that prints the cells, so the two can't disagree.
-pub fn mixing_table() -> Text {
+pub fn mixing_table(style: Style) -> Text {
   var lines: List<Text> = ["THE MIXING TABLE"]
-  for mixture in color_mixtures() { lines.push(table_row(mixture, recipe(mixture))) }
-  lines.push(table_row(Inks { black: true }, "black, alone or over any other inks"))
+  for mixture in color_mixtures() { lines.push(table_row(mixture, recipe(mixture), style)) }
+  lines.push(table_row(Inks { black: true }, "black, alone or over any other inks", style))
   lines.join("\n")
 }
 
-fn table_row(mixture: Inks, description: Str) -> Text {
+fn table_row(mixture: Inks, description: Str, style: Style) -> Text {
   shade = mix(mixture)
-  "  {shade.letter} {shade.name.pad_end(7)} {description}"
+  "  {draw_cell(shade, style)} {shade.name.pad_end(7)} {description}"
 }
 
 fn recipe(mixture: Inks) -> Text {
@@ -32,9 +56,8 @@ pub fn legend() -> Text {
   entries.join("   ")
 }
 
-// Draws a proof to the right of the parrot, in under 80 columns. A cell is two columns wide, so
-// that it's about square and a turned plate keeps its shape.
-pub fn side_by_side(parrot: Picture, proof: Picture, title: Str) -> Text {
+// Draws a proof to the right of the parrot, in under 80 columns.
+pub fn side_by_side(parrot: Picture, proof: Picture, title: Str, style: Style) -> Text {
   ruler = List.filled_by(side, column => "{from_middle(column)} ").join("")
   var lines: List<Text> = [
     paired(" ", "THE PARROT".pad_end(2 * side), title),
@@ -42,7 +65,8 @@ pub fn side_by_side(parrot: Picture, proof: Picture, title: Str) -> Text {
   ]
 
   for row in 0..side {
-    lines.push(paired("{from_middle(row)}", draw_row(parrot, row), draw_row(proof, row)))
+    label = "{from_middle(row)}"
+    lines.push(paired(label, draw_row(parrot, row, style), draw_row(proof, row, style)))
   }
 
   lines.join("\n")
@@ -55,6 +79,6 @@ fn paired(label: Str, left: Str, right: Str) -> Text {
   "{label}  {left}   {label}  {right}".trim_end()
 }
 
-fn draw_row(picture: Picture, row: Int) -> Text {
-  picture[row * side..(row + 1) * side].map(shade => "{shade.letter} ").join("")
+fn draw_row(picture: Picture, row: Int, style: Style) -> Text {
+  picture[row * side..(row + 1) * side].map(shade => draw_cell(shade, style)).join("")
 }

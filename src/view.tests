@@ -1,17 +1,17 @@
 import ./samples { four_dots }
 
 test "the published mixing table" {
-  expect mixing_table() == """
+  expect mixing_table(:plain) == """
     THE MIXING TABLE
-      . paper   no ink
-      r red     red
-      y yellow  yellow
-      b blue    blue
-      O orange  red + yellow
-      P purple  red + blue
-      G green   yellow + blue
-      P purple  red + yellow + blue
-      K black   black, alone or over any other inks
+      .  paper   no ink
+      r  red     red
+      y  yellow  yellow
+      b  blue    blue
+      O  orange  red + yellow
+      P  purple  red + blue
+      G  green   yellow + blue
+      P  purple  red + yellow + blue
+      K  black   black, alone or over any other inks
     """
 }
 
@@ -19,7 +19,8 @@ expect legend() == "O = r+y   P = r+b   G = y+b   P = r+y+b   K = black over any
 
 test "a proof is drawn beside the parrot" {
   slips = press.Layout { yellow: press.Position { right: 4, down: 4 } }
-  drawing = side_by_side(press.artwork(four_dots()), press.print(four_dots(), slips), "PROOF 1")
+  drawing =
+    side_by_side(press.artwork(four_dots()), press.print(four_dots(), slips), "PROOF 1", :plain)
   lines = drawing.lines()
   expect lines.size == 19
   expect lines[0] == "   THE PARROT                              PROOF 1"
