@@ -60,6 +60,11 @@ pub fn Session.answer(edit self, line: Str) -> Reply {
 }
 
 fn Session.obey(edit self, command: Command) -> Reply {
+  // Only `proof` costs a sheet, and a command that's refused changes nothing.
+  claim @game.sheets_left()
+    == (old @game).sheets_left() - if succeeds and command == :proof { 1 } else { 0 }
+  claim if fails { identical(self, old self) }
+
   match command {
     :adjust(plate, change) => {
       @game.adjust(plate, change)
