@@ -13,3 +13,11 @@ SPEC.md is a short brief, so these were decided here.
 4. Every job can be won, with settings that the press accepts.
 5. I only lose a sheet by pulling a proof, one at a time, and I never get more than the stock.
 6. A plate moves the way that I said, and no other plate moves. A line that's refused changes nothing.
+
+## Other rules
+- The first proof is number 0. Settings that have already been proofed are refused, and cost no sheet.
+- A plate slides at most 20 cells each way from where it began, which takes it clear of the sheet. A count in a move is from 1 to 40.
+- Ink that misses the sheet is lost, and doesn't wrap around.
+- Color may run on under the parrot's black, so it can turn up when the plates part.
+- A job's number picks the same bird at every level.
+- The end of the input is the same as `quit`. A game exits with 0 however it ends, and a bad option or unreadable input exits with 2.
