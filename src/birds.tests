@@ -38,3 +38,9 @@ test "a bird that faces right is a mirror image" {
     expect left[row * side..(row + 1) * side].reversed() == right[row * side..(row + 1) * side]
   }
 }
+
+test "each of the 432 birds can be chosen" {
+  var rng = random.new(0), seen = Set<Bird>()
+  for _ in 0..10_000 { seen.add(choose(edit rng)) }
+  expect seen.size == 432
+}

@@ -39,6 +39,10 @@ pub fn is_within(layout: Layout, limit: Size) -> Bool {
 
 // Returns none if a plate has slipped too far, or a slip would leave no trace on the first proof.
 pub fn Job.of(title: Str, plates: Plates, slips: Layout) -> Job? {
+  claim if result is some(job) {
+    job.title == title and job.plates == plates and job.slips == slips
+  }
+
   if not is_within(slips, max_slip) { return none }
 
   first_proof = print(plates, slips)
@@ -74,6 +78,12 @@ pub fn Job.remedy(self) -> Layout {
 
 // The same number and level always give the same job.
 pub fn generate(number: u64, level: Level) -> Job {
+  claim suits(result.slips, level)
+
+  // The level has no say in the bird.
+  claim result.plates == bird_for(number).plates()
+  claim result.title == bird_for(number).plumage.title
+
   var rng = random.new(number)
   bird = birds.choose(edit rng)
   plates = bird.plates()
@@ -84,10 +94,26 @@ pub fn generate(number: u64, level: Level) -> Job {
   }
 }
 
+// This is only for claims. It can't be a spec function, since choosing a bird edits the generator.
+fn bird_for(number: u64) -> birds.Bird {
+  var rng = random.new(number)
+  birds.choose(edit rng)
+}
+
+spec fn suits(slips: Layout, level: Level) -> Bool {
+  is_within(slips, level.farthest_slip)
+    and Ink.all.count(plate => slips.of(plate).turns != 0) == level.turned_plates
+}
+
 fn propose_slips(edit rng: random.Rng, level: Level) -> Layout {
+  claim suits(result, level)
+
   turned = rng.sample(Ink.all, level.turned_plates)
+  prove Ink.all.count(plate => turned.has(plate)) == level.turned_plates by { cases level }
   var slips = Layout {}
-  for plate in Ink.all {
+  for done, plate in Ink.all {
+    invariant every ink in Ink.all[..done] { (slips.of(ink).turns != 0) == turned.has(ink) }
+
     slips = slips.replacing(plate, Position {
       right: rng.between(-level.farthest_slip, level.farthest_slip),
       down: rng.between(-level.farthest_slip, level.farthest_slip),

@@ -16,6 +16,7 @@ test "slips that show are accepted, as far as the limit" {
 
 test "a plate that hasn't moved is rejected" {
   expect not is_accepted(four_dots(), all_right.replacing(each(Ink.all), Position {}))
+  expect not is_accepted(four_dots(), Layout {})
 }
 
 test "a turn that leaves a plate looking the same is rejected" {
@@ -56,4 +57,25 @@ test "a job has the slips that its level promises" (number: u64, level: Level) {
 test "different numbers give different jobs" {
   first_proofs = List.filled_by(50, n => generate(u64(n), :master).proof_with(Layout {}))
   expect Set.of(first_proofs).size == 50
+}
+
+test "a number picks the same bird at every level" (number: u64, level: Level) {
+  job = generate(number, level)
+  usual = generate(number, :journeyman)
+  expect job.name() == usual.name() and job.parrot() == usual.parrot()
+}
+
+// The claims only put a limit on the slips, which a generator of easier jobs would keep too.
+test "each plate slips in every way that its level allows" {
+  (level, farthest, turns) =
+    each((Level.apprentice, 1, 1), (Level.journeyman, 2, 4), (Level.master, 3, 4))
+  layouts = List.filled_by(100, number => generate(u64(number), level).slips)
+  for plate in Ink.all {
+    slips = layouts.map(layout => layout.of(plate))
+    for distance in -farthest..=farthest {
+      expect slips.any(slip => slip.right == distance) and slips.any(slip => slip.down == distance)
+    }
+
+    expect Set.of(slips.map(slip => slip.turns)).size == turns
+  }
 }

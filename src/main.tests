@@ -51,11 +51,36 @@ test "a game that's lost or given up ends with the answer" with scenarios {
   })
 }
 
+// These are README.md's numbers, written out so that they don't come from the code.
+table Promise | slips: Str                                  | sheets: Int {
+  apprentice  | "1 cell each way, and none has turned"      | 6
+  journeyman  | "2 cells each way, and one has also turned" | 5
+  master      | "3 cells each way, and 3 have also turned"  | 3
+}
+
+test "each level has the slips and the sheets that are published" with scenarios {
+  with_game(() => {
+    level = each(Promise.all)
+    output = played("--job 7 --level {level.name}", "red left\nproof\n".repeat(10))
+    expect output.contains("Job 7 ({level.name}): the eclectus.\n")
+    expect output.contains("Each plate has slipped up to {level.slips}.\n")
+    expect output.contains("You have {level.sheets} sheets left.")
+    expect output.count("PROOF ") == 1 + level.sheets
+    expect output.ends_with("--job 7 --level {level.name}\n")
+  })
+}
+
 test "a random job can be played again by its number" with scenarios {
   with_game(() => {
     first = played("--level master", "")
     arguments = first.cut_text("start with ").1 else panic("no way to replay")
     expect played(arguments.trim(), "") == first
+  })
+}
+
+test "a game with no job number gets a fresh one" with scenarios {
+  with_game(() => {
+    expect Set.of(List.filled_by(3, _ => played("", ""))).size > 1
   })
 }
 

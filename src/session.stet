@@ -29,6 +29,10 @@ const help = """
 const lament = "That was the last sheet. The parrot looks at you, more or less."
 
 pub fn Session.new(number: u64, level: Level, style: Style = :plain) -> Session {
+  claim result.game.job == jobs.generate(number, level)
+  claim result.game.stock == level.sheets and result.game.sheets_left() == level.sheets
+  claim result.game.outcome() == :playing
+
   Session { game: Game(jobs.generate(number, level), level.sheets), number, level, style }
 }
 
