@@ -33,6 +33,11 @@ pub table Shade | letter: Str {
   black         | "K"
 }
 
+// Pictures are judged by their shades, so two that differ mustn't be drawn with the same letters.
+pub proof fn each_shade_has_its_own_letter(a: Shade, b: Shade) {
+  claim (a.letter == b.letter) == (a == b)
+}
+
 table mixture(red: Bool, yellow: Bool, blue: Bool, black: Bool) -> Shade {
   _     | _     | _     | true  => :black
   false | false | false | false => :paper

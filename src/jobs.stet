@@ -39,6 +39,13 @@ pub fn is_within(layout: Layout, limit: Size) -> Bool {
 
 // Returns none if a plate has slipped too far, or a slip would leave no trace on the first proof.
 pub fn Job.of(title: Str, plates: Plates, slips: Layout) -> Job? {
+  // Nothing else is rejected.
+  claim if result is none {
+    not is_within(slips, max_slip) or print(plates, slips) == artwork(plates) or any plate: Ink {
+      print(plates, slips) == print(plates, slips.replacing(plate, Position {}))
+    }
+  }
+
   claim if result is some(job) {
     job.title == title and job.plates == plates and job.slips == slips
   }
@@ -62,6 +69,11 @@ pub fn Job.parrot(self) -> Picture { artwork(@plates) }
 pub fn Job.proof_with(self, settings: Layout) -> Picture { print(@plates, @slips.plus(settings)) }
 
 pub proof fn first_proof_is_a_misprint(job: Job) { claim job.proof_with(Layout {}) != job.parrot() }
+
+pub proof fn every_slip_leaves_a_trace(job: Job, plate: Ink) {
+  claim job.proof_with(Layout {}.replacing(plate, job.remedy().of(plate)))
+    != job.proof_with(Layout {})
+}
 
 // Returns the settings that undo the slips. Others may print the parrot too.
 pub fn Job.remedy(self) -> Layout {

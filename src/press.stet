@@ -16,6 +16,15 @@ pub type QuarterTurns = Int where 0 <= it <= 3
 pub data Position { right: Int = 0, down: Int = 0, turns: QuarterTurns = 0 }
 
 pub fn Position.plus(self, other: Position) -> Position {
+  // The plate turns where it stands, about its own middle, and then slides along the sheet.
+  claim every x in 0..side {
+    every y in 0..side {
+      turned = landing(Position { turns: @turns }, x, y)
+      moved = landing(other, turned.0, turned.1)
+      landing(result, x, y) == (moved.0 + @right, moved.1 + @down)
+    }
+  }
+
   Position {
     right: @right + other.right,
     down: @down + other.down,
@@ -110,6 +119,11 @@ fn cell_over(position: Position, column: Int, row: Int) -> Int? {
 }
 
 fn lays_ink(plates: Plates, layout: Layout, ink: Ink, cell: Int) -> Bool {
+  claim result == any source in 0..area {
+    plates[source].has(ink)
+      and landing(layout.of(ink), source % side, source / side) == (cell % side, cell / side)
+  }
+
   cell_over(layout.of(ink), cell % side, cell / side) is some(source) and plates[source].has(ink)
 }
 
@@ -139,6 +153,9 @@ pub proof fn artwork_is_the_plates_mixed(plates: Plates) {
 }
 
 pub fn count_differences(a: Picture, b: Picture) -> Int {
+  claim result == range_list(0, area).count(cell => a[cell] != b[cell])
+  claim (result == 0) == (a == b)
+
   var count = 0
   for cell in 0..area {
     if a[cell] != b[cell] { count += 1 }
