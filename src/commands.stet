@@ -1,4 +1,6 @@
 // Reads what the player types. A line is understood whole, or not at all.
+part grammar
+
 import ./inks { Ink }
 import ./jobs { travel }
 import ./press { Position }
@@ -30,6 +32,9 @@ table Move | key: Str | columns: Int | rows: Int | turns: Int {
 }
 
 pub fn parse(line: Str) -> Command {
+  // A line has at most one meaning, and is refused only if it has none.
+  claim every command: Command { asks_for(line, command) == (succeeds and result == command) }
+
   lowered = line.lower_ascii()
   words = lowered.words().list()
   first = words.first() else return :blank
@@ -51,15 +56,25 @@ pub fn parse(line: Str) -> Command {
 }
 
 fn plate_named(word: Str) -> Ink? {
+  claim result == plate_meant(word)
+
   Ink.all.first_where(ink => word == ink.name or word == ink.key)
 }
 
 // Adds up moves such as `left 2 up cw`, where a move with no count is made once.
 fn parse_moves(words: [Str]) -> Position {
+  spec typed = words.map(word => word.bytes)
+  claim succeeds == are_moves(typed)
+  claim if succeeds { add_up_to(typed, typed.size, result) }
+
   if words.is_empty() { fail Mistake.no_move }
 
   var total = Position {}, at = 0
   while at < words.size {
+    invariant 0 <= at <= words.size and add_up_to(typed, at, total)
+    invariant every index in 0..at { is_in_place(typed, index) }
+    invariant if 0 < at < words.size { not (is_move(typed[at - 1]) and is_count(typed[at])) }
+
     word = words[at]
     move = Move.all.first_where(known => word == known.name or word == known.key)
       else fail Mistake.unknown_move(word)
