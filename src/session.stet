@@ -1,10 +1,12 @@
 // The conversation with the player: a line comes in, and whole lines go out.
+part promises
+
 import printf
-import ./commands { Command, Mistake, max_count, moves_for }
+import ./commands { Command, Mistake, asks_for, max_count, moves_for }
 import ./game { Game, Refusal }
 import ./inks { Ink }
 import ./jobs { Level, travel }
-import ./press { Layout, count_differences }
+import ./press { Layout, Position, count_differences }
 import ./view { Style }
 
 pub type Session { game: Game, number: u64, level: Level, style: Style }
@@ -59,6 +61,18 @@ pub fn Session.opening(self) -> Text {
 }
 
 pub fn Session.answer(edit self, line: Str) -> Reply {
+  claim every command: Command {
+    if asks_for(line, command) {
+      moves_as_told(command, (old @game).settings, @game.settings)
+        and spends_as_told(command, old @game, @game)
+        and result.is_last == ends_game(command, old @game)
+    }
+  }
+
+  // A line that isn't a command changes nothing, and no line changes the job or the stock.
+  claim if is_mistake(line) { identical(self, old self) and not result.is_last }
+  claim is_same_job(old self, self)
+
   command = commands.parse(line) catch mistake { return Reply { text: explain_mistake(mistake) } }
   @obey(command) catch refusal { Reply { text: explain_refusal(refusal) } }
 }
@@ -68,6 +82,11 @@ fn Session.obey(edit self, command: Command) -> Reply {
   claim @game.sheets_left()
     == (old @game).sheets_left() - if succeeds and command == :proof { 1 } else { 0 }
   claim if fails { identical(self, old self) }
+
+  claim moves_as_told(command, (old @game).settings, @game.settings)
+  claim spends_as_told(command, old @game, @game)
+  claim (succeeds and result.is_last) == ends_game(command, old @game)
+  claim is_same_job(old self, self)
 
   match command {
     :adjust(plate, change) => {

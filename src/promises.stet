@@ -1,0 +1,63 @@
+// What the player can expect of each command. `Session.answer` is proved to keep all of this.
+part of session
+
+spec fn is_mistake(line: Str) -> Bool {
+  every command: Command { not asks_for(line, command) }
+}
+
+// The plate that's named is the one that's moved or reset, and no other command moves any.
+spec fn moves_as_told(command: Command, earlier: Layout, later: Layout) -> Bool {
+  every plate: Ink {
+    match command {
+      :adjust(named, change) if named == plate =>
+        is_moved(earlier.of(plate), change, later.of(plate))
+      :reset(named) if named is none or named == plate => later.of(plate) == Position {}
+      else => later.of(plate) == earlier.of(plate)
+    }
+  }
+}
+
+// A slide that would end too far away is refused whole, along with any turn on the same line.
+spec fn is_moved(earlier: Position, change: Position, later: Position) -> Bool {
+  if not stays_in_reach(earlier, change) { return later == earlier }
+
+  later.right == earlier.right + change.right
+    and later.down == earlier.down + change.down
+    and later.turns == (earlier.turns + change.turns) % 4
+}
+
+// The limit is the one in NOTES.md, written out so that it doesn't come from the code.
+spec fn stays_in_reach(position: Position, change: Position) -> Bool {
+  -20 <= position.right + change.right <= 20 and -20 <= position.down + change.down <= 20
+}
+
+spec fn pulls_proof(command: Command, game: Game) -> Bool {
+  command == :proof and game.outcome() == :playing and not game.pulled.has(game.settings)
+}
+
+spec fn spends_as_told(command: Command, earlier: Game, later: Game) -> Bool {
+  if pulls_proof(command, earlier) {
+    later.pulled == earlier.pulled + [earlier.settings]
+      and later.sheets_left() == earlier.sheets_left() - 1
+  } else {
+    later.pulled == earlier.pulled and later.sheets_left() == earlier.sheets_left()
+  }
+}
+
+spec fn wins(command: Command, game: Game) -> Bool {
+  pulls_proof(command, game) and game.job.proof_with(game.settings) == game.job.parrot()
+}
+
+spec fn loses(command: Command, game: Game) -> Bool {
+  pulls_proof(command, game) and game.sheets_left() == 1 and not wins(command, game)
+}
+
+spec fn ends_game(command: Command, game: Game) -> Bool {
+  wins(command, game) or loses(command, game) or command == :give_up or command == :quit
+}
+
+spec fn is_same_job(earlier: Session, later: Session) -> Bool {
+  later.game.job == earlier.game.job
+    and later.game.stock == earlier.game.stock
+    and identical(later, Session { ..earlier, game: later.game })
+}
