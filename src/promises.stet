@@ -56,6 +56,46 @@ spec fn ends_game(command: Command, game: Game) -> Bool {
   wins(command, game) or loses(command, game) or command == :give_up or command == :quit
 }
 
+// A reply announces a win by ending with the score, and no other reply ends in the same words.
+spec fn announces_win(reply: Reply) -> Bool { reply.text is some(text) and is_praise(text) }
+
+spec fn is_praise(text: [u8]) -> Bool { text.ends_with(" sheets used.") }
+
+spec fn gives_score(reply: Reply, game: Game) -> Bool {
+  reply.text is some(text)
+    and text.bytes.ends_with("You win, with {game.latest()} of {game.stock} sheets used.")
+}
+
+spec fn is_refused(command: Command, game: Game) -> Bool {
+  match command {
+    :adjust(plate, change) => not stays_in_reach(game.settings.of(plate), change)
+    :proof => not pulls_proof(command, game)
+    else => false
+  }
+}
+
+// This says which moves and which proof a reply shows. How they're written out is only tested.
+spec fn shows_as_told(command: Command, earlier: Game, later: Session, reply: Reply) -> Bool {
+  if is_refused(command, earlier) { return true }
+
+  match command {
+    :adjust(plate, _) => reply.text == setting_line(later.game.settings, plate)
+    :settings | :reset(_) => reply.text == list_settings(later.game.settings)
+    :proof => shows_proof(later, later.game.latest(), reply)
+      and (if wins(command, earlier) { gives_score(reply, later.game) })
+    :look(number) => shows_proof(later, number else later.game.latest(), reply)
+    else => true
+  }
+}
+
+spec fn shows_proof(session: Session, number: Int, reply: Reply) -> Bool {
+  if 0 <= number < session.game.pulled.size {
+    reply.text is some(text) and text.bytes.starts_with(session.show_proof(number))
+  } else {
+    true
+  }
+}
+
 spec fn is_same_job(earlier: Session, later: Session) -> Bool {
   later.game.job == earlier.game.job
     and later.game.stock == earlier.game.stock

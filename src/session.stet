@@ -66,11 +66,16 @@ pub fn Session.answer(edit self, line: Str) -> Reply {
       moves_as_told(command, (old @game).settings, @game.settings)
         and spends_as_told(command, old @game, @game)
         and result.is_last == ends_game(command, old @game)
+        and announces_win(result) == wins(command, old @game)
+        and shows_as_told(command, old @game, self, result)
     }
   }
 
   // A line that isn't a command changes nothing, and no line changes the job or the stock.
-  claim if is_mistake(line) { identical(self, old self) and not result.is_last }
+  claim if is_mistake(line) {
+    identical(self, old self) and not result.is_last and not announces_win(result)
+  }
+
   claim is_same_job(old self, self)
 
   command = commands.parse(line) catch mistake { return Reply { text: explain_mistake(mistake) } }
@@ -86,6 +91,9 @@ fn Session.obey(edit self, command: Command) -> Reply {
   claim moves_as_told(command, (old @game).settings, @game.settings)
   claim spends_as_told(command, old @game, @game)
   claim (succeeds and result.is_last) == ends_game(command, old @game)
+  claim (succeeds and announces_win(result)) == wins(command, old @game)
+  claim if succeeds { shows_as_told(command, old @game, self, result) }
+  claim fails == is_refused(command, old @game)
   claim is_same_job(old self, self)
 
   match command {
@@ -115,6 +123,8 @@ fn Session.obey(edit self, command: Command) -> Reply {
 }
 
 fn Session.look(self, number: Int) -> Text {
+  claim not is_praise(result)
+
   if not (0 <= number <= @game.latest()) {
     return "There's no proof {number}. The first is 0, and the latest is {@game.latest()}."
   }
@@ -123,6 +133,9 @@ fn Session.look(self, number: Int) -> Text {
 }
 
 fn Session.judge_proof(self) -> Reply {
+  claim announces_win(result) == (@game.outcome() == :won)
+  claim if announces_win(result) { gives_score(result, @game) }
+
   sheet = @show_proof(@game.latest())
   match @game.outcome() {
     :playing => Reply { text: sheet }
@@ -132,6 +145,10 @@ fn Session.judge_proof(self) -> Reply {
 }
 
 fn Session.show_proof(self, number: Int) -> Text {
+  spec printed = @game.job.proof_with(@game.pulled[number])
+  claim result.starts_with(view.side_by_side(@game.job.parrot(), printed, "PROOF {number}", @style))
+  claim not is_praise(result)
+
   parrot = @game.job.parrot()
   proof = @game.picture(number)
   wrong = count_differences(parrot, proof).with_noun("cell is", "cells are")
@@ -160,18 +177,29 @@ fn Session.reveal_answer(self) -> Text {
 }
 
 pub fn Session.farewell(self) -> Text {
+  claim not is_praise(result)
+
   "To try this job again, start with --job {@number} --level {@level.name}"
 }
 
 fn list_settings(settings: Layout) -> Text {
+  claim result.ends_with(setting_line(settings, :black))
+  claim result.size > 0 and result[result.size - 1] != '.'
+  claim not is_praise(result)
+
   Ink.all.map(plate => setting_line(settings, plate)).join("\n")
 }
 
 fn setting_line(settings: Layout, plate: Ink) -> Text {
+  claim result.size > 0 and result[result.size - 1] != '.'
+  claim not is_praise(result)
+
   "  {plate.name.pad_end(6)} {moves_for(settings.of(plate))}"
 }
 
 fn explain_mistake(mistake: Mistake) -> Text {
+  claim not is_praise(result)
+
   match mistake {
     :unknown_command => "That isn't a command. Type help to see them."
     :no_move => "Say how the plate should move, as in: red left 2"
@@ -183,6 +211,8 @@ fn explain_mistake(mistake: Mistake) -> Text {
 fn quoted(word: Str) -> Text { "\"{printf.replace_control_chars(word)}\"" }
 
 fn explain_refusal(refusal: Refusal) -> Text {
+  claim not is_praise(result)
+
   match refusal {
     :too_far(plate) =>
       "The {plate.name} plate can't go more than {travel} cells from where it began."

@@ -50,3 +50,12 @@ test "looking around costs nothing, and shows nothing of moves that haven't been
 test "the opening fits in 80 columns" {
   expect Session(u64.max_value(), each(Level.all)).opening().lines().all(line => line.size <= 80)
 }
+
+test "settings lists the player's own moves, whether or not they've been proofed" {
+  var session = Session(7, :journeyman)
+  expect session.says("settings")
+    == "  red    untouched\n  yellow untouched\n  blue   untouched\n  black  untouched"
+  for line in ["red left 2", "yellow cw", "proof", "blue down 3"] { _ = session.says(line) }
+  expect session.says(each("settings", "s"))
+    == "  red    left 2\n  yellow cw\n  blue   down 3\n  black  untouched"
+}

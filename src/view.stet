@@ -28,6 +28,8 @@ fn draw_cell(shade: Shade, style: Style) -> Text {
 
 // The table is worked out by the same function that prints the cells, so the two can't disagree.
 pub fn mixing_table(style: Style) -> Text {
+  claim result.ends_with("inks")  // So it can't be taken for the announcement of a win.
+
   var lines: List<Text> = ["THE MIXING TABLE"]
   for mixture in color_mixtures() { lines.push(table_row(mixture, recipe(mixture), style)) }
   lines.push(table_row(Inks { black: true }, "black, alone or over any other inks", style))
