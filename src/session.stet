@@ -33,12 +33,17 @@ const lament = "That was the last sheet. The parrot looks at you, more or less."
 pub fn Session.new(number: u64, level: Level, style: Style = :plain) -> Session {
   claim result.game.job == jobs.generate(number, level)
   claim result.game.stock == level.sheets and result.game.sheets_left() == level.sheets
+  claim result.game.settings == Layout {} and result.game.pulled == [Layout {}]
   claim result.game.outcome() == :playing
 
   Session { game: Game(jobs.generate(number, level), level.sheets), number, level, style }
 }
 
 pub fn Session.opening(self) -> Text {
+  claim result.ends_with(@show_proof(0))
+  claim jobs.Job.remedy never called
+  claim before jobs.Job.proof_with(_, settings) { settings == @game.pulled[0] }
+
   turned = match @level.turned_plates {
     0 => "none has"
     1 => "one has also"
@@ -77,6 +82,19 @@ pub fn Session.answer(edit self, line: Str) -> Reply {
   }
 
   claim is_same_job(old self, self)
+
+  // A job's slips are private, and these two calls are the only ones that depend on them. So the
+  // answer can't be shown too soon, and no print can be seen without spending a sheet on it.
+  claim before jobs.Job.remedy(_) {
+    asks_for(line, :give_up) or (asks_for(line, :proof) and loses(:proof, old @game))
+  }
+
+  claim before jobs.Job.proof_with(_, settings) {
+    (old @game).pulled.has(settings)
+      or (asks_for(line, :proof)
+        and pulls_proof(:proof, old @game)
+        and settings == (old @game).settings)
+  }
 
   command = commands.parse(line) catch mistake { return Reply { text: explain_mistake(mistake) } }
   @obey(command) catch refusal { Reply { text: explain_refusal(refusal) } }
