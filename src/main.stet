@@ -24,6 +24,31 @@ fn choose_style(options: Options) -> Style {
 }
 
 fn play(options: Options) {
+  // There's one game, and it's the one that was asked for.
+  claim Session.new.calls.size == 1
+  claim before Session.new(number, level, _) {
+    level == options.level and (options.job is none or options.job == number)
+  }
+
+  // The line that's answered is the one just read, and nothing is read after the last reply.
+  claim before Session.answer(_, typed) {
+    last io.Reader.read_line returned some(line) and typed == line.utf8_lossy()
+  }
+
+  claim before io.Reader.read_line(_, _) {
+    Session.answer.calls.size == io.Reader.read_line.calls.size
+      and every Session.answer(_, _) returned reply { not reply.is_last }
+  }
+
+  // Every reply is printed, and the game goes on until its last reply or the end of the input.
+  claim after Session.answer(_, _) returned reply {
+    if reply.text is some(text) { Console.print(text) called }
+  }
+
+  claim if succeeds {
+    io.Reader.read_line returned none or (last Session.answer returned reply and reply.is_last)
+  }
+
   number = options.job else u64(Random.below(fresh_jobs))
   var session = Session(number, options.level, choose_style(options)), input = io.stdin()
   Console.print(session.opening())

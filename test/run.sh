@@ -18,3 +18,9 @@ done
 grep -q '^  red    up 1$' out
 yes 'blue cw' | head -n 200000 | "$PROGRAM" > out
 test "$(grep -c '^  blue   untouched$' out)" = 50000
+
+# Input that can't be read, such as a folder, exits with 2 and says so.
+code=0
+"$PROGRAM" < . > out 2> errors || code=$?
+test $code = 2
+grep -q '^parrot: .*standard input' errors
