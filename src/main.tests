@@ -1,5 +1,6 @@
 // These tests run the real main on a simulated machine.
 import server/scenarios { becomes_true, run_command, start_command }
+import ./model { Ending, Step }
 
 const job_7_answer = "red right 2 down 2\nyellow down 2\nblue up\nblack left 2 up 2 cw 2\n"
 const job_7_again = "To try this job again, start with --job 7 --level journeyman\n"
@@ -49,6 +50,31 @@ test "a game that's lost or given up ends with the answer" with scenarios {
     expect lost.contains("That was the last sheet.") and lost.ends_with(answer)
     expect played("--job 7", "red left\ngive up\n").ends_with(answer)
   })
+}
+
+fn check_against_model(number: u64, level: Level, steps: [Step], ending: Ending) {
+  expected = model.play(number, level, steps, ending)
+  with_game(() => {
+    output = played("--job {number} --level {level.name}", expected.input)
+    expect output.cut_text(" turned.\n\n").1 == expected.output
+  })
+}
+
+type Steps = List<Step> where it.size <= 30
+
+test "any game prints what a plain model does" (
+  number: u64,
+  level: Level,
+  steps: Steps,
+  ending: Ending,
+) with scenarios {
+  check_against_model(number, level, steps, ending)
+}
+
+test "a game can be won on each of its sheets, and not after the last" with scenarios {
+  misses = List.filled(each(0..=6), Step.move_and_proof(:black, :left))
+  steps = misses + [:line_up, :settings, :look(none), :look(1), :proof, :settings]
+  check_against_model(7, each(Level.all), steps, :give_up)
 }
 
 // These are README.md's numbers, written out so that they don't come from the code.

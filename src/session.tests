@@ -59,3 +59,14 @@ test "settings lists the player's own moves, whether or not they've been proofed
   expect session.says(each("settings", "s"))
     == "  red    left 2\n  yellow cw\n  blue   down 3\n  black  untouched"
 }
+
+test "help and table repeat their parts of the opening" {
+  var session = Session(7, :journeyman, each(Style.all))
+  mixtures = session.says("table")
+  instructions = session.says("help")
+  expect mixtures == view.mixing_table(session.style)
+  expect session.opening().contains("\n\n{mixtures}\n\n{instructions}\n\nJob 7")
+  for command in ["red left", "blue cw", "proof", "look", "settings", "reset", "table", "give up"] {
+    expect instructions.contains("\n  {command} ")
+  }
+}

@@ -1,0 +1,258 @@
+// A plain version of the game, written from README.md and NOTES.md, for main.tests to compare with.
+// It takes the bird and the answer from the real generator, and shares no other code with the game.
+import random
+import ./birds
+import ./inks { Ink, Inks }
+import ./jobs { Level }
+
+pub type Direction = left | right | up | down | cw | ccw
+pub type Count = Int where 1 <= it <= 40
+pub type ProofNumber = Int where -1 <= it <= 7
+
+pub type Step =
+  | move(Ink, Direction, Count)
+  | move_and_proof(Ink, Direction)
+  | line_up  // Random moves would never win without this.
+  | reset(Ink?)
+  | proof
+  | look(ProofNumber?)
+  | settings
+  | mistake(Ink)
+  | blank
+
+pub type Ending = end_of_input | quit | give_up
+
+data Spot { right: Int = 0, down: Int = 0, turns: Int = 0 }
+
+// A spot for each plate, in the order of Ink.
+type Spots = [Spot; 4]
+
+const untouched: Spots = [Spot {}; 4]
+
+pub type Model {
+  pub readonly input: Text = "",
+  pub readonly output: Text = "",  // This starts at the first proof.
+  plates: List<Inks>,
+  answer: Spots,
+  stock: Int,
+  farewell: Text,
+  moves: Spots = untouched,
+  proofs: List<Spots> = [untouched],
+  is_over: Bool = false,
+}
+
+pub fn play(number: u64, level: Level, steps: [Step], ending: Ending) -> Model {
+  var rng = random.new(number), answer = untouched
+  remedy = jobs.generate(number, level).remedy()
+  for at, fix in [remedy.red, remedy.yellow, remedy.blue, remedy.black] {
+    answer[at] = Spot { right: fix.right, down: fix.down, turns: fix.turns }
+  }
+
+  var model = Model {
+    plates: birds.choose(edit rng).plates(),
+    answer,
+    stock: match level {
+      :apprentice => 6
+      :journeyman => 5
+      :master => 3
+    },
+    farewell: "To try this job again, start with --job {number} --level {level.name}",
+  }
+
+  model.say(model.sheet(0))
+  for step in steps { model.take_step(step) }
+  match ending {
+    :end_of_input => {}
+    :quit => model.input.add("quit\nhelp\n")
+    :give_up => {
+      model.input.add("give up\nhelp\n")
+      model.tell_answer()
+    }
+  }
+
+  model.say(model.farewell)
+  model
+}
+
+// Lines are still typed once the game is over, and get no reply.
+fn Model.say(edit self, text: Str) {
+  if not @is_over { @output.add("{text}\n") }
+}
+
+fn Model.take_step(edit self, step: Step) {
+  match step {
+    :move(plate, direction, count) => @move(plate, direction, count)
+    :move_and_proof(plate, direction) => {
+      @move(plate, direction, 1)
+      @pull_proof()
+    }
+    :line_up => for at, plate in Ink.all {
+      right = @answer[at].right - @moves[at].right
+      down = @answer[at].down - @moves[at].down
+      if right != 0 {
+        @move(plate, if right > 0 { :right } else { :left }, right.abs())
+      }
+
+      if down != 0 {
+        @move(plate, if down > 0 { :down } else { :up }, down.abs())
+      }
+
+      @move(plate, :cw, 4 + @answer[at].turns - @moves[at].turns)
+    }
+    :reset(some(plate)) => {
+      @input.add("reset {plate.name}\n")
+      @moves[Int(plate)] = Spot {}
+      @say(listing(@moves))
+    }
+    :reset(none) => {
+      @input.add("reset\n")
+      @moves = untouched
+      @say(listing(@moves))
+    }
+    :proof => @pull_proof()
+    :look(number) => @look(number)
+    :settings => {
+      @input.add("settings\n")
+      @say(listing(@moves))
+    }
+    :mistake(plate) => {
+      @input.add("{plate.name} left cw 41\n")
+      @say("\"41\" isn't a count from 1 to 40.")
+    }
+    :blank => @input.add("\n")
+  }
+}
+
+fn Model.move(edit self, plate: Ink, direction: Direction, count: Int) {
+  @input.add("{plate.name} {direction.name} {count}\n")
+  var spot = @moves[Int(plate)]
+  match direction {
+    :left => spot.right -= count
+    :right => spot.right += count
+    :up => spot.down -= count
+    :down => spot.down += count
+    :cw => spot.turns = (spot.turns + count).floor_mod(4)
+    :ccw => spot.turns = (spot.turns - count).floor_mod(4)
+  }
+
+  if spot.right.abs() > 20 or spot.down.abs() > 20 {
+    @say("The {plate.name} plate can't go more than 20 cells from where it began.")
+  } else {
+    @moves[Int(plate)] = spot
+    @say(described(plate, spot))
+  }
+}
+
+fn Model.pull_proof(edit self) {
+  @input.add("proof\n")
+  if @proofs.find(@moves) is some(number) {
+    @say("Proof {number} had these settings, so keep the sheet. Type: look {number}")
+    return
+  }
+
+  used = @proofs.size
+  @proofs.push(@moves)
+  @say(@sheet(used))
+  if @letters(@moves) == @parrot() {
+    squawk = if used == 1 {
+      "First pull!"
+    } else if used == @stock {
+      "Close one!"
+    } else {
+      "Pretty Polly!"
+    }
+
+    @say("\"{squawk} {squawk}\" You win, with {used} of {@stock} sheets used.")
+    @is_over = true
+  } else if used == @stock {
+    @say("That was the last sheet. The parrot looks at you, more or less.")
+    @tell_answer()
+    @say(@farewell)
+    @is_over = true
+  }
+}
+
+fn Model.look(edit self, asked: ProofNumber?) {
+  latest = @proofs.size - 1
+  number = asked else latest
+  @input.add(if asked is none { "look\n" } else { "look {number}\n" })
+  if 0 <= number <= latest {
+    @say("{@sheet(number)}\nIt was pulled with:\n{listing(@proofs[number])}")
+  } else {
+    @say("There's no proof {number}. The first is 0, and the latest is {latest}.")
+  }
+}
+
+fn Model.tell_answer(edit self) {
+  @say("From the first proof, these moves would have lined it up:\n{listing(@answer)}")
+}
+
+fn Model.sheet(self, number: Int) -> Text {
+  parrot = @parrot()
+  proof = @letters(@proofs[number])
+  ruler = "8 7 6 5 4 3 2 1 0 1 2 3 4 5 6 7 8"
+  var text = "   {"THE PARROT".pad_end(40)}PROOF {number}\n   {ruler}       {ruler}\n", wrong = 0
+  for row in 0..17 {
+    (start, end, label) = (17 * row, 17 * row + 17, (row - 8).abs())
+    text.add("{label}  {parrot[start..end].join(" ")}    {label}  {proof[start..end].join(" ")}\n")
+    for cell in start..end {
+      if parrot[cell] != proof[cell] { wrong += 1 }
+    }
+  }
+
+  sheets = (@stock + 1 - @proofs.size).with_noun("sheet", "sheets")
+  text.add("   O = r+y   P = r+b   G = y+b   P = r+y+b   K = black over anything\n")
+  text + "{wrong.with_noun("cell is", "cells are")} wrong. You have {sheets} left."
+}
+
+fn Model.parrot(self) -> List<Text> { @plates.map(letter) }
+
+// Carries each dot of ink from its plate to the sheet, with cells counted from the middle.
+fn Model.letters(self, moves: Spots) -> List<Text> {
+  var sheet = List.filled(17 * 17, [false; 4])
+  for cell, inks in @plates {
+    for at, is_inked in [inks.red, inks.yellow, inks.blue, inks.black] {
+      if not is_inked { continue }
+
+      var x = cell % 17 - 8, y = cell / 17 - 8
+      for _ in 0..4 + moves[at].turns - @answer[at].turns { (x, y) = (-y, x) }
+      x += moves[at].right - @answer[at].right
+      y += moves[at].down - @answer[at].down
+      if x.abs() <= 8 and y.abs() <= 8 { sheet[(y + 8) * 17 + x + 8][at] = true }
+    }
+  }
+
+  sheet.map(dots => letter(Inks { red: dots[0], yellow: dots[1], blue: dots[2], black: dots[3] }))
+}
+
+fn letter(inks: Inks) -> Text {
+  if inks.black { return "K" }
+  if inks.red and inks.blue { return "P" }
+  if inks.red {
+    return if inks.yellow { "O" } else { "r" }
+  }
+
+  if inks.blue {
+    return if inks.yellow { "G" } else { "b" }
+  }
+
+  if inks.yellow { "y" } else { "." }
+}
+
+fn listing(spots: Spots) -> Text {
+  Ink.all.map(plate => described(plate, spots[Int(plate)])).join("\n")
+}
+
+fn described(plate: Ink, spot: Spot) -> Text {
+  var text = "  {plate.name.pad_end(6)}"
+  if spot == Spot {} { text.add(" untouched") }
+  if spot.right != 0 {
+    text.add(" {if spot.right < 0 { "left" } else { "right" }} {spot.right.abs()}")
+  }
+
+  if spot.down != 0 {
+    text.add(" {if spot.down < 0 { "up" } else { "down" }} {spot.down.abs()}")
+  }
+
+  text + ["", " cw", " cw 2", " ccw"][spot.turns]
+}
