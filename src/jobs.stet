@@ -66,7 +66,12 @@ pub fn Job.name(self) -> Str { @title }
 pub fn Job.parrot(self) -> Picture { artwork(@plates) }
 
 // The player's settings count from wherever the plates slipped to.
-pub fn Job.proof_with(self, settings: Layout) -> Picture { print(@plates, @slips.plus(settings)) }
+pub fn Job.proof_with(self, settings: Layout) -> Picture {
+  // The claims about winning all call this, so they wouldn't notice if it printed something else.
+  claim result == print(@plates, @slips.plus(settings))
+
+  print(@plates, @slips.plus(settings))
+}
 
 pub proof fn first_proof_is_a_misprint(job: Job) { claim job.proof_with(Layout {}) != job.parrot() }
 
