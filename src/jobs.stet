@@ -126,7 +126,7 @@ fn propose_slips(edit rng: random.Rng, level: Level) -> Layout {
   claim suits(result, level)
 
   turned = rng.sample(Ink.all, level.turned_plates)
-  prove Ink.all.count(plate => turned.has(plate)) == level.turned_plates by { cases level }
+  prove Ink.all.count(plate => turned.has(plate)) == level.turned_plates
   var slips = Layout {}
   for done, plate in Ink.all {
     invariant every ink in Ink.all[..done] { (slips.of(ink).turns != 0) == turned.has(ink) }

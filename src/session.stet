@@ -201,6 +201,7 @@ pub fn Session.farewell(self) -> Text {
 }
 
 fn list_settings(settings: Layout) -> Text {
+  // Moves never end with a period, which is how the proof tells them from a win's announcement.
   claim result.ends_with(setting_line(settings, :black))
   claim result.size > 0 and result[result.size - 1] != '.'
   claim not is_praise(result)
