@@ -13,6 +13,8 @@ SPEC.md is a short brief, so these were decided here.
 4. Every job can be won, with settings that the press accepts.
 5. I only lose a sheet by pulling a proof, one at a time, and I never get more than the stock.
 6. A plate moves the way that I said, and no other plate moves. A line that's refused changes nothing.
+7. I don't see the answer until I give up or lose, or what my moves print until I pull a proof.
+8. The game ends as soon as I win, miss with my last sheet, give up or quit, and no other line ends it.
 
 ## Other rules
 - The first proof is number 0. Settings that have already been proofed are refused, and cost no sheet.

@@ -43,15 +43,35 @@ Start with black, since nothing hides it. Then follow one ink at a time: red is 
     printf 'red right 2 down 2\nyellow down 2\nblue up\nblack left 2 up 2 cw 2\nproof\n' | tmp/main --job 7
 
 ## What's proved
+The proofs cover calls that finish. That the game doesn't crash or hang is only tested.
+
+**Prints**
 - Every cell of a print is the mixing table's shade for the inks that land there, once each plate is turned and slid. Black hides the rest, and the only other look-alikes are the two purples.
-- You win exactly when your latest proof matches the parrot, whatever settings made it.
-- No job's first proof is the parrot, and putting any one plate right would change that proof. The generator checks this for each job, and the proof shows that no job gets around the check.
+- Each shade has its own letter, and wrong cells are counted exactly. Putting the letters and the count on the screen is only tested.
+
+**Jobs**
+- No job's first proof is the parrot, and putting any one plate right would change that proof. The generator checks this at run time for each job, and the proof shows that no job gets around the check.
 - Every job has settings within the press's travel that print the parrot.
-- A proof costs one sheet, no other command costs any, and you never get more than the stock.
-- Adjusting or resetting a plate leaves the others alone, and a command that the press refuses changes nothing.
+- A job's number picks the same bird at every level.
+- No plate slips farther than its level allows, and a game has just its level's number of turned plates and sheets. That the program's table of levels matches the one above is only tested.
+
+**Each line that you type** (src/grammar.stet and src/promises.stet have the exact words)
+- It's read as the command, the plate and the moves that it names. A line that isn't a command changes nothing.
+- The plate that you name is moved by the sum of your moves, or reset, and the others stay put. A slide that would end more than 20 cells out changes nothing. No other command moves a plate.
+- A proof of new settings costs one sheet, nothing else costs any, and you never get more than the stock.
+- The reply ends with "You win" and your score exactly when the line pulls a proof that matches the parrot, whatever settings made it.
+- The reply is the last exactly when you win, miss with your last sheet, give up or quit.
+- `settings`, `reset` and an accepted move list your own settings, and `proof` and `look` show the proof that you asked for. Writing those out as text is only tested.
+- The job is only asked for its answer when you give up or lose, and never for a print of settings that you haven't proofed. That replies give away nothing by another route is only tested.
+
+**The main loop**
+- It starts one game, with the job and level in its options. It answers each line that it reads, prints each reply, and goes on until the last reply, or until the input ends or can't be read. Reading the options, the exit codes, and the rest of what's printed and in what order are only tested.
 
 ## What's only tested
-- Reading commands, adding up moves, drawing the letters, counting wrong cells and the wording of replies.
-- That every bird fits its plates and shows plenty of each ink.
-- That the generator finds a job, with the slips that its level promises.
+Besides what's named above:
+- Whole games. src/model.tests is a plain second version of the game, and generated games have to print just what it does, from the first proof on. It takes the bird and the answer from the real generator.
+- The wording of the opening, the help, the mixing table and the refusals.
+- That each shade is tinted in the hue that it's named for, by xterm's palette, and that color changes no letter.
+- That every bird can be chosen, fits its plates and shows plenty of each ink.
+- That the generator finds a job, and uses all the distances and turns that its level allows.
 - That no luck is needed. test/reader.py reads only the screen, and wins 300 jobs with one sheet each.
