@@ -46,6 +46,31 @@ test "yellow that slips from purple to purple is rejected" {
   expect is_accepted(plates, Layout { ..all_right, yellow: up })
 }
 
+// The proof has yellow where the parrot is purple or black, so it may always have been there.
+test "a slip is rejected if it only shows where the parrot could be hiding that ink" {
+  plates = plates_with([
+    (7, 8, Inks { red: true, yellow: true, blue: true }),
+    (8, 8, each(Inks { red: true, blue: true }, Inks { black: true })),
+    (4, 12, Inks { black: true }),
+  ])
+
+  slips = Layout { red: up, yellow: right, blue: down, black: up }
+  expect is_accepted(plates, Layout { ..slips, yellow: Position { right: 2 } })
+  expect not is_accepted(plates, slips)
+}
+
+// These were the first slips drawn for master job 100973.
+test "a real bird's yellow isn't slid and turned to where it looks lined up" {
+  slips = Layout {
+    red: Position { right: -3, down: -2, turns: 1 },
+    yellow: Position { right: -1, down: -1, turns: 3 },
+    blue: Position { right: 1, down: -2 },
+    black: Position { right: -3, down: 2, turns: 3 },
+  }
+
+  expect generate(100973, :master).slips != slips
+}
+
 test "a job has the slips that its level promises" (number: u64, level: Level) {
   job = generate(number, level)
   expect is_within(job.slips, level.farthest_slip)
