@@ -1,8 +1,8 @@
 // A job is a parrot whose plates have slipped in secret. This module generates them.
 import random
 import ./birds
-import ./inks { Ink }
-import ./press { Layout, Picture, Plates, Position, artwork, print, side }
+import ./inks { Ink, Inks, Shade, mix }
+import ./press { Layout, Picture, Plates, Position, area, artwork, print, side }
 
 // The farthest that a plate slips along each edge of the sheet, at any level.
 pub const max_slip = 3
@@ -25,6 +25,24 @@ pub type Job { title: Text, plates: Plates, slips: Layout }
   claim every plate: Ink {
     print(@plates, @slips) != print(@plates, @slips.replacing(plate, Position {}))
   }
+
+  // The player can see that each plate has slipped, from the parrot and the first proof alone.
+  claim every plate: Ink {
+    is_seen_to_slip(plate, artwork(@plates), print(@plates, @slips))
+  }
+
+spec fn is_seen_to_slip(plate: Ink, parrot: Picture, proof: Picture) -> Bool {
+  any cell in 0..area { must_differ(plate, parrot[cell], proof[cell]) }
+}
+
+// Whichever inks made these two shades, one of them has this ink and the other doesn't.
+spec fn must_differ(ink: Ink, one: Shade, other: Shade) -> Bool {
+  every a: Inks {
+    every b: Inks {
+      if mix(a) == one and mix(b) == other { a.has(ink) != b.has(ink) }
+    }
+  }
+}
 
 pub fn is_within(layout: Layout, limit: Size) -> Bool {
   claim result == every plate: Ink {
