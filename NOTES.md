@@ -3,13 +3,13 @@
 ## Open questions
 SPEC.md is a short brief, so these were decided here.
 - **May the player see the parrot?** Yes, beside every proof, since there'd be nothing to line up against otherwise. Only combined prints are shown, and never a plate on its own.
-- **Does "no visible trace" mean the whole print, or each plate?** Both. A plate whose own slip can't be seen is rejected, even if the other plates spoil the print.
+- **Does "no visible trace" mean the whole print, or each plate?** Both. A plate whose own slip can't be seen is rejected, even if the other plates spoil the print. Only the two pictures count, so ink that shows up where the parrot's black or purple could be hiding it is no trace.
 - **Do the first proof and the winning one cost a sheet?** The first is free. The winning one costs a sheet, or the player could try settings for nothing.
 
 ## Rules that must always hold
 1. Every cell that I'm shown follows the published mixing table, in which black hides whatever is under it.
 2. If my proof looks exactly like the parrot, I win, whatever my settings are. If it doesn't, I don't.
-3. The first proof is never already the parrot, and every plate that slipped has left a trace on it.
+3. The first proof is never already the parrot, and every plate that slipped has left a trace on it that I can see by comparing the two.
 4. Every job can be won, with settings that the press accepts.
 5. I only lose a sheet by pulling a proof, one at a time, and I never get more than the stock.
 6. A plate moves the way that I said, and no other plate moves. A line that's refused changes nothing.

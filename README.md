@@ -50,7 +50,7 @@ The proofs cover calls that finish. That the game doesn't crash or hang is only 
 - Each shade has its own letter, and wrong cells are counted exactly. Putting the letters and the count on the screen is only tested.
 
 **Jobs**
-- No job's first proof is the parrot, and putting any one plate right would change that proof. The generator checks this at run time for each job, and the proof shows that no job gets around the check.
+- No job's first proof is the parrot, and putting any one plate right would change that proof. You can see each slip too: some cell plainly has that plate's ink in one of the two pictures, and plainly not in the other. The generator checks this at run time for each job, and the proof shows that no job gets around the check.
 - Every job has settings within the press's travel that print the parrot.
 - A job's number picks the same bird at every level.
 - No plate slips farther than its level allows, and a game has just its level's number of turned plates and sheets. That the program's table of levels matches the one above is only tested.

@@ -64,6 +64,46 @@ pub fn mix(inks: Inks) -> Shade {
   mixture(inks.red, inks.yellow, inks.blue, inks.black)
 }
 
+// Whether a cell of this shade has this ink on it, or none if the player can't tell.
+table reveals(shade: Shade, ink: Ink) -> Bool? {
+  :black                       | :black  => true
+  :black                       | _       => none
+  :purple                      | :yellow => none
+  :red or :orange or :purple   | :red    => true
+  :yellow or :orange or :green | :yellow => true
+  :blue or :green or :purple   | :blue   => true
+  _                            | _       => false
+}
+
+// Whichever inks made these two shades, one of them has this ink and the other doesn't.
+pub spec fn must_differ(ink: Ink, one: Shade, other: Shade) -> Bool {
+  every a: Inks {
+    every b: Inks {
+      if mix(a) == one and mix(b) == other { a.has(ink) != b.has(ink) }
+    }
+  }
+}
+
+pub fn plainly_differ(ink: Ink, one: Shade, other: Shade) -> Bool {
+  claim result == must_differ(ink, one, other)
+
+  // A shade that hides the ink can be mixed to agree with the other shade.
+  spec hidden = reveals(one, ink) == true or reveals(other, ink) == true
+  prove mix(inks_for(one, hidden)) == one and mix(inks_for(other, hidden)) == other
+
+  reveals(one, ink) is some(in_one) and reveals(other, ink) == not in_one
+}
+
+// One way to mix a shade, with all of the inks that it hides or with none of them.
+spec fn inks_for(shade: Shade, hidden: Bool) -> Inks {
+  Inks {
+    red: reveals(shade, :red) else hidden,
+    yellow: reveals(shade, :yellow) else hidden,
+    blue: reveals(shade, :blue) else hidden,
+    black: shade == :black,
+  }
+}
+
 // Lists every way that the three colored inks can meet, with the simplest first.
 pub fn color_mixtures() -> List<Inks> {
   var mixtures = List<Inks>()

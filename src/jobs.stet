@@ -1,7 +1,7 @@
 // A job is a parrot whose plates have slipped in secret. This module generates them.
 import random
 import ./birds
-import ./inks { Ink, Inks, Shade, mix }
+import ./inks { Ink, must_differ, plainly_differ }
 import ./press { Layout, Picture, Plates, Position, area, artwork, print, side }
 
 // The farthest that a plate slips along each edge of the sheet, at any level.
@@ -35,15 +35,6 @@ spec fn is_seen_to_slip(plate: Ink, parrot: Picture, proof: Picture) -> Bool {
   any cell in 0..area { must_differ(plate, parrot[cell], proof[cell]) }
 }
 
-// Whichever inks made these two shades, one of them has this ink and the other doesn't.
-spec fn must_differ(ink: Ink, one: Shade, other: Shade) -> Bool {
-  every a: Inks {
-    every b: Inks {
-      if mix(a) == one and mix(b) == other { a.has(ink) != b.has(ink) }
-    }
-  }
-}
-
 pub fn is_within(layout: Layout, limit: Size) -> Bool {
   claim result == every plate: Ink {
     -limit <= layout.of(plate).right <= limit and -limit <= layout.of(plate).down <= limit
@@ -59,8 +50,8 @@ pub fn is_within(layout: Layout, limit: Size) -> Bool {
 pub fn Job.of(title: Str, plates: Plates, slips: Layout) -> Job? {
   // Nothing else is rejected.
   claim if result is none {
-    not is_within(slips, max_slip) or print(plates, slips) == artwork(plates) or any plate: Ink {
-      print(plates, slips) == print(plates, slips.replacing(plate, Position {}))
+    not is_within(slips, max_slip) or any plate: Ink {
+      not is_seen_to_slip(plate, artwork(plates), print(plates, slips))
     }
   }
 
@@ -70,13 +61,23 @@ pub fn Job.of(title: Str, plates: Plates, slips: Layout) -> Job? {
 
   if not is_within(slips, max_slip) { return none }
 
+  parrot = artwork(plates)
   first_proof = print(plates, slips)
-  if first_proof == artwork(plates) { return none }
-  if Ink.all.any(plate => print(plates, slips.replacing(plate, Position {})) == first_proof) {
-    return none
-  }
+  if not Ink.all.all(plate => has_trace(plate, parrot, first_proof)) { return none }
 
   Job { title, plates, slips }
+}
+
+// A trace is a cell that plainly has the plate's ink in one picture, and plainly not in the other.
+// The plates aren't consulted, since they have ink that the player can't see.
+fn has_trace(plate: Ink, parrot: Picture, proof: Picture) -> Bool {
+  claim result == is_seen_to_slip(plate, parrot, proof)
+
+  for cell in 0..area {
+    if plainly_differ(plate, parrot[cell], proof[cell]) { return true }
+  }
+
+  false
 }
 
 pub fn Job.name(self) -> Str { @title }
