@@ -24,3 +24,15 @@ code=0
 "$PROGRAM" < . > out 2> errors || code=$?
 test $code = 2
 grep -q '^parrot: .*standard input' errors
+
+# Once its output is lost, the game says so and stops, and doesn't wait for the player's next line.
+mkfifo keyboard
+code=0
+timeout 20 "$PROGRAM" <> keyboard > /dev/full 2> errors || code=$?
+test $code = 101
+grep -q 'standard output' errors
+
+# A closed pipe ends it quietly.
+yes help | { timeout 20 "$PROGRAM" 2> errors || echo $? > code; } | head -n 1 > out
+test "$(cat code)" = 141
+test ! -s errors
