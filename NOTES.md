@@ -22,4 +22,5 @@ SPEC.md is a short brief, so these were decided here.
 - Ink that misses the sheet is lost, and doesn't wrap around.
 - Color may run on under the parrot's black, so it can turn up when the plates part.
 - A job's number picks the same bird at every level.
-- The end of the input is the same as `quit`. A game exits with 0 however it ends, and a bad option or unreadable input exits with 2.
+- The end of the input is the same as `quit`. A game that's won, lost or left exits with 0, and a bad option or unreadable input exits with 2.
+- If its output can't be written, the game stops at once. A closed pipe exits quietly with 141, and anything else, such as a full disk, says why and exits with 101.

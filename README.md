@@ -65,7 +65,7 @@ The proofs cover calls that finish. That the game doesn't crash or hang is only 
 - The job is only asked for its answer when you give up or lose, and never for a print of settings that you haven't proofed. That replies give away nothing by another route is only tested.
 
 **The main loop**
-- It starts one game, with the job and level in its options. It answers each line that it reads, prints each reply, and goes on until the last reply, or until the input ends or can't be read. Reading the options, the exit codes, and the rest of what's printed and in what order are only tested.
+- It starts one game, with the job and level in its options. It answers each line that it reads, prints each reply, and goes on until the last reply, until the input ends or can't be read, or until a write fails. It takes no line after a failed write. Reading the options, the exit codes, and the rest of what's printed and in what order are only tested.
 
 ## What's only tested
 Besides what's named above:

@@ -23,6 +23,17 @@ fn choose_style(options: Options) -> Style {
   if has_colors and not options.plain { :colored } else { :plain }
 }
 
+type LostOutput { cause: io.Error }
+
+// Console.print wouldn't report a failure, and the game would go on unseen.
+fn say(text: Str) {
+  claim if succeeds {
+    io.write_stdout("{text}\n") returned _ and io.write_stdout never failed
+  }
+
+  io.write_stdout("{text}\n") catch cause { fail LostOutput { cause } }
+}
+
 fn play(options: Options) {
   // There's one game, and it's the one that was asked for.
   claim Session.new.calls.size == 1
@@ -42,28 +53,43 @@ fn play(options: Options) {
 
   // Every reply is printed, and the game goes on until its last reply or the end of the input.
   claim after Session.answer(_, _) returned reply {
-    if reply.text is some(text) { Console.print(text) called }
+    if reply.text is some(text) { say(text) called }
   }
 
   claim if succeeds {
     io.Reader.read_line returned none or (last Session.answer returned reply and reply.is_last)
   }
 
+  // Once some output is lost, no more lines are taken and the game doesn't end as if all were well.
+  claim never uses Console except [io.write_stdout]
+  claim never uses Stdout except [io.write_stdout]
+  claim before io.Reader.read_line(_, _) { io.write_stdout never failed }
+  claim if succeeds { io.write_stdout never failed }
+
   number = options.job else u64(Random.below(fresh_jobs))
   var session = Session(number, options.level, choose_style(options)), input = io.stdin()
-  Console.print(session.opening())
+  say(session.opening())
 
   while input.read_line() is some(line) {
     reply = session.answer(line.utf8_lossy())
-    if reply.text is some(text) { Console.print(text) }
+    if reply.text is some(text) { say(text) }
     if reply.is_last { return }
   }
 
-  Console.print(session.farewell())
+  say(session.farewell())
 }
 
 fn main() -> u8 {
   options = cli.read<Options>("parrot") catch e { return cli.report(e) }
-  play(options) catch e { return io.report(2, "parrot: {e}") }
+  play(options) catch e {
+    return match e {
+      io.Error(unread) => io.report(2, "parrot: {unread}")
+
+      // These are the runtime's own codes for a closed pipe and for other lost output.
+      LostOutput(lost) if lost.cause.reason is :closed => 141
+      LostOutput(lost) => io.report(101, "parrot: {lost.cause}")
+    }
+  }
+
   0
 }
