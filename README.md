@@ -62,14 +62,17 @@ The proofs cover calls that finish. That the game doesn't crash or hang is only 
 - The reply ends with "You win" and your score exactly when the line pulls a proof that matches the parrot, whatever settings made it.
 - The reply is the last exactly when you win, miss with your last sheet, give up or quit.
 - `settings`, `reset` and an accepted move list your own settings, and `proof` and `look` show the proof that you asked for. Writing those out as text is only tested.
-- The job is only asked for its answer when you give up or lose, and never for a print of settings that you haven't proofed. That replies give away nothing by another route is only tested.
+
+**The secret**
+- Nowhere in the program is a job asked for its answer until you give up or lose, or for a print of settings that you haven't proofed.
+- Until then, the opening and the reply to each accepted command depend on nothing about the job but its number, its level, its bird's name and the pictures that you've been shown. It's only tested that refusals give nothing away, and that no code gets around this by making the job again from its number.
 
 **The main loop**
-- It starts one game, with the job and level in its options. It answers each line that it reads, prints each reply, and goes on until the last reply, until the input ends or can't be read, or until a write fails. It takes no line after a failed write. Reading the options, the exit codes, and the rest of what's printed and in what order are only tested.
+- It starts one game, with the job and level in its options. It answers each line that it reads, prints each reply, and goes on until the last reply, until the input ends or can't be read, or until a write fails. It takes no line after a failed write. That each line goes to the game as the last line left it, reading the options, the exit codes, and the rest of what's printed and in what order are only tested.
 
 ## What's only tested
 Besides what's named above:
-- Whole games. src/model.tests is a plain second version of the game, and generated games have to print just what it does, from the first proof on. It takes the bird and the answer from the real generator.
+- Whole games. src/model.tests is a plain second version of the game, and generated games have to print just what it does, after the instructions, which have to be the same for every job. It takes the bird and the answer from the real generator.
 - The wording of the opening, the help, the mixing table and the refusals.
 - That each shade is tinted in the hue that it's named for, by xterm's palette, and that color changes no letter.
 - That every bird can be chosen, fits its plates and shows plenty of each ink.

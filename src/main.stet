@@ -6,6 +6,10 @@ import ./jobs { Level }
 import ./session { Session }
 import ./view { Style }
 
+// The session's claims say when it may use a job's secrets, and nothing else may use them at all.
+claim never uses jobs.Job.remedy except [Session.answer]
+claim never uses jobs.Job.proof_with except [Session.answer, Session.opening]
+
 // Fresh job numbers are short, so that they're easy to pass on. Any u64 can be asked for.
 const fresh_jobs = 1_000_000
 

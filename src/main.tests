@@ -52,11 +52,14 @@ test "a game that's lost or given up ends with the answer" with scenarios {
   })
 }
 
+// The part of the opening that's the same for every job.
+fn instructions() -> Text { played("--job 7", "").cut_text("\n\nJob 7").0 }
+
 fn check_against_model(number: u64, level: Level, steps: [Step], ending: Ending) {
   expected = model.play(number, level, steps, ending)
   with_game(() => {
     output = played("--job {number} --level {level.name}", expected.input)
-    expect output.cut_text(" turned.\n\n").1 == expected.output
+    expect output == "{instructions()}\n\n{expected.output}"
   })
 }
 

@@ -31,7 +31,7 @@ const untouched: Spots = [Spot {}; 4]
 
 pub type Model {
   pub readonly input: Text = "",
-  pub readonly output: Text = "",  // This starts at the first proof.
+  pub readonly output: Text = "",  // This starts at the line that names the job.
   plates: List<Inks>,
   answer: Spots,
   stock: Int,
@@ -48,8 +48,9 @@ pub fn play(number: u64, level: Level, steps: [Step], ending: Ending) -> Model {
     answer[at] = Spot { right: fix.right, down: fix.down, turns: fix.turns }
   }
 
+  bird = birds.choose(edit rng)
   var model = Model {
-    plates: birds.choose(edit rng).plates(),
+    plates: bird.plates(),
     answer,
     stock: match level {
       :apprentice => 6
@@ -59,6 +60,14 @@ pub fn play(number: u64, level: Level, steps: [Step], ending: Ending) -> Model {
     farewell: "To try this job again, start with --job {number} --level {level.name}",
   }
 
+  slips = match level {
+    :apprentice => "1 cell each way, and none has"
+    :journeyman => "2 cells each way, and one has also"
+    :master => "3 cells each way, and 3 have also"
+  }
+
+  model.say("Job {number} ({level.name}): the {bird.plumage.title}.")
+  model.say("Each plate has slipped up to {slips} turned.\n")
   model.say(model.sheet(0))
   for step in steps { model.take_step(step) }
   match ending {

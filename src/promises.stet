@@ -74,17 +74,24 @@ spec fn is_refused(command: Command, game: Game) -> Bool {
   }
 }
 
-// This says which moves and which proof a reply shows. How they're written out is only tested.
+// This says which moves and which proof a reply shows, and that nothing is added that could give a
+// secret away. How they're written out is only tested.
 spec fn shows_as_told(command: Command, earlier: Game, later: Session, reply: Reply) -> Bool {
   if is_refused(command, earlier) { return true }
 
   match command {
     :adjust(plate, _) => reply.text == setting_line(later.game.settings, plate)
     :settings | :reset(_) => reply.text == list_settings(later.game.settings)
-    :proof => shows_proof(later, later.game.latest(), reply)
+    :proof => reply == later.judge_proof()
+      and shows_proof(later, later.game.latest(), reply)
       and (if wins(command, earlier) { gives_score(reply, later.game) })
-    :look(number) => shows_proof(later, number else later.game.latest(), reply)
-    else => true
+    :look(number) => reply.text == later.look(number else later.game.latest())
+      and shows_proof(later, number else later.game.latest(), reply)
+    :mixing_table => reply.text == view.mixing_table(later.style)
+    :help => reply.text == help
+    :quit => reply.text == later.farewell()
+    :blank => reply.text is none
+    :give_up => true
   }
 }
 
@@ -100,4 +107,27 @@ spec fn is_same_job(earlier: Session, later: Session) -> Bool {
   later.game.job == earlier.game.job
     and later.game.stock == earlier.game.stock
     and identical(later, Session { ..earlier, game: later.game })
+}
+
+// Two games that differ only in their secrets: the slips, and any ink that no picture has shown.
+spec fn look_alike(a: Session, b: Session) -> Bool {
+  a.number == b.number
+    and a.level == b.level
+    and a.style == b.style
+    and a.game.stock == b.game.stock
+    and a.game.settings == b.game.settings
+    and a.game.pulled == b.game.pulled
+    and a.game.job.name() == b.game.job.name()
+    and a.game.job.parrot() == b.game.job.parrot()
+    and every number in 0..a.game.pulled.size { a.game.picture(number) == b.game.picture(number) }
+}
+
+// Nothing that's written about a job depends on its secrets, until the game is lost or given up.
+pub proof fn screens_keep_the_secret(a: Session, b: Session, number: Int) {
+  require look_alike(a, b)
+
+  claim a.opening() == b.opening()
+  claim a.look(number) == b.look(number)
+  claim if a.game.outcome() != :out_of_sheets { a.judge_proof() == b.judge_proof() }
+  claim a.farewell() == b.farewell()
 }

@@ -83,8 +83,8 @@ pub fn Session.answer(edit self, line: Str) -> Reply {
 
   claim is_same_job(old self, self)
 
-  // A job's slips are private, and these two calls are the only ones that depend on them. So the
-  // answer can't be shown too soon, and no print can be seen without spending a sheet on it.
+  // The answer isn't asked for too soon, and no print is made without spending a sheet on it. Any
+  // other way to a job's slips is left to `screens_keep_the_secret` and to the tests.
   claim before jobs.Job.remedy(_) {
     asks_for(line, :give_up) or (asks_for(line, :proof) and loses(:proof, old @game))
   }
