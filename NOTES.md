@@ -4,7 +4,9 @@
 SPEC.md is a short brief, so these were decided here.
 - **May the player see the parrot?** Yes, beside every proof, since there'd be nothing to line up against otherwise. Only combined prints are shown, and never a plate on its own.
 - **Does "no visible trace" mean the whole print, or each plate?** Both. A plate whose own slip can't be seen is rejected, even if the other plates spoil the print. Only the two pictures count, so ink that shows up where the parrot's black or purple could be hiding it is no trace.
+- **Must the first proof show just where each plate went?** No, only that it slipped. In about one job in 10,000 it fits two to four places for yellow, as in master job 423080, and a sheet may have to be spent to find out. A few, such as journeyman job 69812, show no yellow at all, and the missing yellow is the trace. The alternative is to reject those jobs too.
 - **Do the first proof and the winning one cost a sheet?** The first is free. The winning one costs a sheet, or the player could try settings for nothing.
+- **How long may a line be?** There's no limit. A line takes up to about 12 times its size in memory, so input that never has a line break runs until memory is gone. The alternative is to refuse lines over some length.
 
 ## Rules that must always hold
 1. Every cell that I'm shown follows the published mixing table, in which black hides whatever is under it.

@@ -77,4 +77,4 @@ Besides what's named above:
 - That each shade is tinted in the hue that it's named for, by xterm's palette, and that color changes no letter.
 - That every bird can be chosen, fits its plates and shows plenty of each ink.
 - That the generator finds a job, and uses all the distances and turns that its level allows.
-- That no luck is needed. test/reader.py reads only the screen, and wins 300 jobs with one sheet each.
+- That no luck is needed. test/reader.py reads only the screen, and wins 300 jobs with one sheet each. About one job in 10,000 has a first proof that fits more than one place for yellow, and it wins four of those with two sheets at most.

@@ -4,6 +4,7 @@
 This shows that the puzzle can be worked out and needs no luck. It takes the mixing table from the
 screen, and shares no code with the program. An argument sets how many jobs to play at each level.
 """
+import math
 import os
 import re
 import subprocess
@@ -57,12 +58,21 @@ def fits(known, plate, parrot, proof, slip):
     return True
 
 
-def undoing(slip):
-    right, down, turns = slip
-    return " left" * right + " right" * -right + " up" * down + " down" * -down + " ccw" * turns
+def moving(change):
+    right, down, turns = change
+    return " right" * right + " left" * -right + " down" * down + " up" * -down + " cw" * turns
+
+
+def opposite(slip):
+    return -slip[0], -slip[1], -slip[2] % 4
+
+
+def plus(slip, change):
+    return slip[0] + change[0], slip[1] + change[1], (slip[2] + change[2]) % 4
 
 
 def play(job, level):
+    """Wins the game, and returns how many layouts fitted the first proof and the sheets spent."""
     command = [os.environ["PROGRAM"], "--job", str(job), "--level", level]
     with subprocess.Popen(command, stdin=subprocess.PIPE, stdout=subprocess.PIPE, text=True) as game:
         screen = read_through(game, r"sheets left")
@@ -74,16 +84,50 @@ def play(job, level):
         farthest = int(re.search(r"slipped up to (\d)", screen)[1])
         span = range(-farthest, farthest + 1)
         slips = [(right, down, turns) for right in span for down in span for turns in range(4)]
+        suspects = {}
         for plate in PLATES:
-            found = [slip for slip in slips if fits(known, plate, parrot, proof, slip)]
-            assert len(found) == 1, f"{level} job {job}: the {plate} plate could be at {found}"
-            game.stdin.write(plate + undoing(found[0]) + "\n")
+            suspects[plate] = [slip for slip in slips if fits(known, plate, parrot, proof, slip)]
+            assert (0, 0, 0) not in suspects[plate], f"{level} job {job}: {plate} looks lined up"
 
-        ending = game.communicate("proof\n", timeout=60)[0]
-        assert read_pictures(ending) == [parrot, parrot] and "You win" in ending, ending
-        assert game.returncode == 0
+        # If the first proof leaves a choice, a wrong guess has to make it clear which is right.
+        choices = math.prod(len(found) for found in suspects.values())
+        sheets = 0
+        while True:
+            changes = {plate: opposite(suspects[plate][0]) for plate in PLATES}
+            moves = "".join(f"{plate}{moving(changes[plate])}\n" for plate in PLATES)
+            game.stdin.write(f"reset\n{moves}proof\n")
+            game.stdin.flush()
+            sheets += 1
+            shown, proof = read_pictures(read_through(game, r"sheets? left"))
+            assert shown == parrot
+            if proof == parrot:
+                break
+
+            for plate in PLATES:
+                found = [
+                    slip
+                    for slip in suspects[plate]
+                    if fits(known, plate, parrot, proof, plus(slip, changes[plate]))
+                ]
+                assert len(found) == 1, f"{level} job {job}: the {plate} plate could be at {found}"
+                suspects[plate] = found
+
+        assert f"You win, with {sheets} of" in game.stdout.read()
+        assert game.wait(timeout=60) == 0
+        return choices, sheets
 
 
 for level in ["apprentice", "journeyman", "master"]:
     for job in range(int(sys.argv[1]) if sys.argv[1:] else 100):
-        play(job, level)
+        result = play(job, level)
+        assert result == (1, 1) or (job >= 100 and result[1] <= 2), f"{level} job {job}: {result}"
+
+# About one job in 10,000 hides so much yellow that its first proof leaves a choice.
+assert play(14460, "apprentice") == (2, 1)
+assert play(150379, "journeyman") == (3, 2)
+assert play(22547, "master") == (2, 2)
+assert play(423080, "master") == (4, 2)
+
+# The first shows no yellow at all, and the second's first draw of slips looks lined up.
+assert play(69812, "journeyman") == (1, 1)
+assert play(100973, "master") == (1, 1)
