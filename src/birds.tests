@@ -1,4 +1,4 @@
-import ./inks { Ink }
+import ./inks { Ink, mix }
 
 fn any_bird() -> Bird {
   Bird {
@@ -18,11 +18,14 @@ test "every stencil fits the plates" {
   }
 }
 
+fn shows(cell: Inks, ink: Ink) -> Bool {
+  is_hidden = (mix(cell), ink) is (:black, :red | :yellow | :blue) | (:purple, :yellow)
+  cell.has(ink) and not is_hidden
+}
+
 test "every bird shows plenty of each ink" {
   plates = any_bird().plates()
-  for ink in Ink.all {
-    expect plates.count(cell => cell.has(ink) and (ink == :black or not cell.black)) >= 12
-  }
+  for ink in Ink.all { expect plates.count(cell => shows(cell, ink)) >= 12 }
 }
 
 test "every bird hides some color under black" {
