@@ -68,7 +68,7 @@ The proofs cover calls that finish. That the game doesn't crash or hang is only 
 - Until then, the opening and the reply to each accepted command depend on nothing about the job but its number, its level, its bird's name and the pictures that you've been shown. It's only tested that refusals give nothing away, and that no code gets around this by making the job again from its number.
 
 **The main loop**
-- It starts one game, with the job and level in its options. It answers each line that it reads, prints each reply, and goes on until the last reply, until the input ends or can't be read, or until a write fails. It takes no line after a failed write. That each line goes to the game as the last line left it, reading the options, the exit codes, and the rest of what's printed and in what order are only tested.
+- It starts one game, with the job and level in its options. It answers each line that it reads, prints each reply, and goes on until the last reply, until the input ends or can't be read, or until a write fails. It takes no line after a failed write. Reading the options, carrying the game from one line to the next, the exit codes, and the rest of what's printed and in what order are only tested.
 
 ## What's only tested
 Besides what's named above:
@@ -77,4 +77,4 @@ Besides what's named above:
 - That each shade is tinted in the hue that it's named for, by xterm's palette, and that color changes no letter.
 - That every bird can be chosen, fits its plates and shows plenty of each ink.
 - That the generator finds a job, and uses all the distances and turns that its level allows.
-- That no luck is needed. test/reader.py reads only the screen, and wins 300 jobs with one sheet each. About one job in 10,000 has a first proof that fits more than one place for yellow, and it wins four of those with two sheets at most.
+- That no luck is needed. test/reader.py reads only the screen, and wins 300 jobs with one sheet each. About one job in 10,000 has a first proof that fits more than one place for yellow, and the reader wins four of those with two sheets at most.
