@@ -10,7 +10,8 @@ pub type Command =
   | reset(Ink?)  // none stands for all four plates
   | settings
   | proof
-  | look(Int?)  // none stands for the latest proof
+  | look(Int?)  // none stands for the latest proof, here and below
+  | wrong(Int?)
   | mixing_table
   | help
   | give_up
@@ -47,6 +48,8 @@ pub fn parse(line: Str) -> Command {
     ["proof" | "p"] => :proof
     ["look"] => :look(none)
     ["look", number] => :look(number.to_int() else fail Mistake.unknown_command)
+    ["wrong" | "w"] => :wrong(none)
+    ["wrong" | "w", number] => :wrong(number.to_int() else fail Mistake.unknown_command)
     ["table" | "t"] => :mixing_table
     ["help" | "h" | "?"] => :help
     ["give", "up"] => :give_up

@@ -22,6 +22,8 @@ test "the other commands" {
   expect parse("p") == :proof
   expect parse("look") == :look(none)
   expect parse("look 2") == :look(2)
+  expect parse(each("wrong", "w")) == :wrong(none)
+  expect parse(each("wrong 2", "W +2")) == :wrong(2)
   expect parse("table") == :mixing_table
   expect parse("?") == :help
   expect parse("Give Up") == :give_up
@@ -30,6 +32,7 @@ test "the other commands" {
 
 test "a line with a mistake anywhere in it is refused" {
   expect parse(each("green left", "proof now", "reset green", "look here")) fails :unknown_command
+  expect parse(each("wrong red", "w 0 0", "wrong 99999999999999999999")) fails :unknown_command
   expect parse("red") fails :no_move
   expect parse("red left 2 sideways") fails :unknown_move("sideways")
   expect parse("red left 2 3") fails :unknown_move("3")
@@ -52,5 +55,5 @@ test "written moves can be typed back" (right: Slide, down: Slide, turns: press.
 }
 
 test "no line makes the parser panic" (line: Text) {
-  _ = parse(each("", "red ", "red left ", "look ") + line) catch _ {}
+  _ = parse(each("", "red ", "red left ", "look ", "wrong ") + line) catch _ {}
 }

@@ -28,6 +28,8 @@ pub fn Game.new(take job: Job, stock: Size) -> Game {
 // The latest proof's number, which is also how many sheets have been spent.
 pub fn Game.latest(self) -> Int { @pulled.size - 1 }
 
+pub fn Game.has_proof(self, number: Int) -> Bool { 0 <= number <= @latest() }
+
 pub fn Game.sheets_left(self) -> Int {
   claim 0 <= result <= @stock
 

@@ -16,6 +16,9 @@ spec fn spell(words: [[u8]], command: Command) -> Bool {
     :reset(none) => first == "reset" and rest.size == 0
     :look(some(number)) => first == "look" and rest.size == 1 and parsed_int(rest[0]) == number
     :look(none) => first == "look" and rest.size == 0
+    :wrong(some(number)) =>
+      (first == "wrong" or first == "w") and rest.size == 1 and parsed_int(rest[0]) == number
+    :wrong(none) => (first == "wrong" or first == "w") and rest.size == 0
     :settings => (first == "settings" or first == "s") and rest.size == 0
     :proof => (first == "proof" or first == "p") and rest.size == 0
     :mixing_table => (first == "table" or first == "t") and rest.size == 0

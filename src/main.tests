@@ -76,7 +76,7 @@ test "any game prints what a plain model does" (
 
 test "a game can be won on each of its sheets, and not after the last" with scenarios {
   misses = List.filled(each(0..=6), Step.move_and_proof(:black, :left))
-  steps = misses + [:line_up, :settings, :look(none), :look(1), :proof, :settings]
+  steps = misses + [:line_up, :settings, :look(none), :look(1), :wrong(none), :proof, :settings]
   check_against_model(7, each(Level.all), steps, :give_up)
 }
 

@@ -16,6 +16,7 @@ pub type Step =
   | reset(Ink?)
   | proof
   | look(ProofNumber?)
+  | wrong(ProofNumber?)
   | settings
   | mistake(Ink)
   | blank
@@ -120,6 +121,7 @@ fn Model.take_step(edit self, step: Step) {
     }
     :proof => @pull_proof()
     :look(number) => @look(number)
+    :wrong(number) => @wrong(number)
     :settings => {
       @input.add("settings\n")
       @say(listing(@moves))
@@ -182,14 +184,61 @@ fn Model.pull_proof(edit self) {
 }
 
 fn Model.look(edit self, asked: ProofNumber?) {
+  @input.add("look{typed(asked)}\n")
+  number = @find_proof(asked) else return
+  @say("{@sheet(number)}\nIt was pulled with:\n{listing(@proofs[number])}")
+}
+
+fn Model.wrong(edit self, asked: ProofNumber?) {
+  @input.add("wrong{typed(asked)}\n")
+  number = @find_proof(asked) else return
+  parrot = @parrot()
+  proof = @letters(@proofs[number])
+  var left = copy parrot, right = copy proof
+  for cell in 0..17 * 17 {
+    if parrot[cell] == proof[cell] { (left[cell], right[cell]) = (" ", " ") }
+  }
+
+  counts = Ink.all.map(ink => "{ink.name} {differing(only(ink, parrot), only(ink, proof))}")
+  @say(framed("THE PARROT", left, number, right) + @caption(number))
+  @say("Cells that plainly differ: {counts.join(", ")}.")
+}
+
+fn typed(asked: ProofNumber?) -> Text {
+  if asked is some(number) { " {number}" } else { "" }
+}
+
+// Returns the number of the proof that's meant, or says that there's no such proof.
+fn Model.find_proof(edit self, asked: ProofNumber?) -> Int? {
   latest = @proofs.size - 1
   number = asked else latest
-  @input.add(if asked is none { "look\n" } else { "look {number}\n" })
-  if 0 <= number <= latest {
-    @say("{@sheet(number)}\nIt was pulled with:\n{listing(@proofs[number])}")
-  } else {
-    @say("There's no proof {number}. The first is 0, and the latest is {latest}.")
+  if 0 <= number <= latest { return number }
+
+  @say("There's no proof {number}. The first is 0, and the latest is {latest}.")
+  none
+}
+
+// Picks one ink out of a picture's letters.
+fn only(ink: Ink, picture: [Text]) -> List<Text> {
+  (mark, has_it, hides_it) = match ink {
+    :red => ("r", "rOP", "K")
+    :yellow => ("y", "yOG", "KP")
+    :blue => ("b", "bGP", "K")
+    :black => ("K", "K", "")
   }
+
+  picture.map(cell => {
+    if has_it.contains(cell) { "{mark}" } else if hides_it.contains(cell) { "?" } else { "." }
+  })
+}
+
+fn differing(left: [Text], right: [Text]) -> Int {
+  var count = 0
+  for at, mark in left {
+    if mark != right[at] and mark != "?" and right[at] != "?" { count += 1 }
+  }
+
+  count
 }
 
 fn Model.tell_answer(edit self) {
@@ -197,21 +246,32 @@ fn Model.tell_answer(edit self) {
 }
 
 fn Model.sheet(self, number: Int) -> Text {
-  parrot = @parrot()
-  proof = @letters(@proofs[number])
+  framed("THE PARROT", @parrot(), number, @letters(@proofs[number])) + @caption(number)
+}
+
+fn framed(heading: Str, parrot: [Text], number: Int, proof: [Text]) -> Text {
   ruler = "8 7 6 5 4 3 2 1 0 1 2 3 4 5 6 7 8"
-  var text = "   {"THE PARROT".pad_end(40)}PROOF {number}\n   {ruler}       {ruler}\n", wrong = 0
+  var text = "   {heading.pad_end(40)}PROOF {number}\n   {ruler}       {ruler}\n"
   for row in 0..17 {
     (start, end, label) = (17 * row, 17 * row + 17, (row - 8).abs())
-    text.add("{label}  {parrot[start..end].join(" ")}    {label}  {proof[start..end].join(" ")}\n")
-    for cell in start..end {
-      if parrot[cell] != proof[cell] { wrong += 1 }
-    }
+    line = "{label}  {parrot[start..end].join(" ")}    {label}  {proof[start..end].join(" ")}"
+    text.add("{line.trim_end()}\n")
+  }
+
+  text
+}
+
+fn Model.caption(self, number: Int) -> Text {
+  parrot = @parrot()
+  proof = @letters(@proofs[number])
+  var wrong = 0
+  for cell in 0..17 * 17 {
+    if parrot[cell] != proof[cell] { wrong += 1 }
   }
 
   sheets = (@stock + 1 - @proofs.size).with_noun("sheet", "sheets")
-  text.add("   O = r+y   P = r+b   G = y+b   P = r+y+b   K = black over anything\n")
-  text + "{wrong.with_noun("cell is", "cells are")} wrong. You have {sheets} left."
+  "   O = r+y   P = r+b   G = y+b   P = r+y+b   K = black over anything\n"
+    + "{wrong.with_noun("cell is", "cells are")} wrong. You have {sheets} left."
 }
 
 fn Model.parrot(self) -> List<Text> { @plates.map(letter) }

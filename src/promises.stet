@@ -87,6 +87,7 @@ spec fn shows_as_told(command: Command, earlier: Game, later: Session, reply: Re
       and (if wins(command, earlier) { gives_score(reply, later.game) })
     :look(number) => reply.text == later.look(number else later.game.latest())
       and shows_proof(later, number else later.game.latest(), reply)
+    :wrong(number) => reply.text == later.wrong(number else later.game.latest())
     :mixing_table => reply.text == view.mixing_table(later.style)
     :help => reply.text == help
     :quit => reply.text == later.farewell()
@@ -128,6 +129,7 @@ pub proof fn screens_keep_the_secret(a: Session, b: Session, number: Int) {
 
   claim a.opening() == b.opening()
   claim a.look(number) == b.look(number)
+  claim a.wrong(number) == b.wrong(number)
   claim if a.game.outcome() != :out_of_sheets { a.judge_proof() == b.judge_proof() }
   claim a.farewell() == b.farewell()
 }

@@ -6,7 +6,7 @@ import ./commands { Command, Mistake, asks_for, max_count, moves_for }
 import ./game { Game, Refusal }
 import ./inks { Ink }
 import ./jobs { Level, travel }
-import ./press { Layout, Position, count_differences }
+import ./press { Layout, Picture, Position, count_differences }
 import ./view { Style }
 
 pub type Session { game: Game, number: u64, level: Level, style: Style }
@@ -20,6 +20,7 @@ const help = """
     blue cw         turn a plate a quarter clockwise; also ccw, and cw 2
     proof           print the plates as they now stand (p)
     look [N]        see the latest proof again, or proof N
+    wrong [N]       see only its wrong cells (w)
     settings        list your moves so far (s)
     reset [PLATE]   take back your moves for one plate, or for all four
     table           show the mixing table (t)
@@ -131,6 +132,7 @@ fn Session.obey(edit self, command: Command) -> Reply {
       @judge_proof()
     }
     :look(number) => Reply { text: @look(number else @game.latest()) }
+    :wrong(number) => Reply { text: @wrong(number else @game.latest()) }
     :settings => Reply { text: list_settings(@game.settings) }
     :mixing_table => Reply { text: view.mixing_table(@style) }
     :help => Reply { text: help }
@@ -143,11 +145,27 @@ fn Session.obey(edit self, command: Command) -> Reply {
 fn Session.look(self, number: Int) -> Text {
   claim not is_praise(result)
 
-  if not (0 <= number <= @game.latest()) {
-    return "There's no proof {number}. The first is 0, and the latest is {@game.latest()}."
-  }
+  if not @game.has_proof(number) { return @explain_missing(number) }
 
   "{@show_proof(number)}\nIt was pulled with:\n{list_settings(@game.pulled[number])}"
+}
+
+fn Session.wrong(self, number: Int) -> Text {
+  claim not is_praise(result)
+
+  if not @game.has_proof(number) { return @explain_missing(number) }
+
+  parrot = @game.job.parrot()
+  proof = @game.picture(number)
+  """
+    {view.wrong_cells(parrot, proof, "PROOF {number}", @style)}
+    {@caption(parrot, proof)}
+    {view.plain_differences(Ink.all, parrot, proof)}
+    """
+}
+
+fn Session.explain_missing(self, number: Int) -> Text {
+  "There's no proof {number}. The first is 0, and the latest is {@game.latest()}."
 }
 
 fn Session.judge_proof(self) -> Reply {
@@ -169,9 +187,12 @@ fn Session.show_proof(self, number: Int) -> Text {
 
   parrot = @game.job.parrot()
   proof = @game.picture(number)
+  "{view.side_by_side(parrot, proof, "PROOF {number}", @style)}\n{@caption(parrot, proof)}"
+}
+
+fn Session.caption(self, parrot: Picture, proof: Picture) -> Text {
   wrong = count_differences(parrot, proof).with_noun("cell is", "cells are")
   """
-    {view.side_by_side(parrot, proof, "PROOF {number}", @style)}
        {view.legend()}
     {wrong} wrong. You have {@game.sheets_left().with_noun("sheet", "sheets")} left.
     """

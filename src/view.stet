@@ -1,6 +1,7 @@
 // Turns the game's values into the lines that the player reads.
-import ./inks { Inks, Shade, color_mixtures, mix }
+import ./inks { Ink, Inks, Shade, color_mixtures, mix }
 import ./press { Picture, side }
+import ./study { Drawing, Mark, count_plain_differences }
 
 // Color only tints the letters, so a player without it sees all of the same information.
 pub type Style = plain | colored
@@ -23,6 +24,13 @@ fn draw_cell(shade: Shade, style: Style) -> Text {
   match style {
     :plain => "{shade.letter} "
     :colored => "\u{1b}[38;5;{letter};48;5;{background}m{shade.letter} \u{1b}[0m"
+  }
+}
+
+fn draw_mark(mark: Mark, style: Style) -> Text {
+  match mark {
+    :letter(shade) => draw_cell(shade, style)
+    :blank => "  "
   }
 }
 
@@ -58,8 +66,21 @@ pub fn legend() -> Text {
   entries.join("   ")
 }
 
-// Draws a proof to the right of the parrot, in under 80 columns.
+pub fn plain_differences(inks: [Ink], parrot: Picture, proof: Picture) -> Text {
+  counts = inks.map(ink => "{ink.name} {count_plain_differences(ink, parrot, proof)}")
+  "Cells that plainly differ: {counts.join(", ")}."
+}
+
 pub fn side_by_side(parrot: Picture, proof: Picture, title: Str, style: Style) -> Text {
+  frame(study.whole(parrot), study.whole(proof), title, style)
+}
+
+pub fn wrong_cells(parrot: Picture, proof: Picture, title: Str, style: Style) -> Text {
+  frame(study.wrong_cells(parrot, proof), study.wrong_cells(proof, parrot), title, style)
+}
+
+// Draws a proof to the right of the parrot, in under 80 columns.
+fn frame(parrot: Drawing, proof: Drawing, title: Str, style: Style) -> Text {
   ruler = List.filled_by(side, column => "{from_middle(column)} ").join("")
   var lines: List<Text> = [
     paired(" ", "THE PARROT".pad_end(2 * side), title),
@@ -81,6 +102,6 @@ fn paired(label: Str, left: Str, right: Str) -> Text {
   "{label}  {left}   {label}  {right}".trim_end()
 }
 
-fn draw_row(picture: Picture, row: Int, style: Style) -> Text {
-  picture[row * side..(row + 1) * side].map(shade => draw_cell(shade, style)).join("")
+fn draw_row(drawing: Drawing, row: Int, style: Style) -> Text {
+  drawing[row * side..(row + 1) * side].map(mark => draw_mark(mark, style)).join("")
 }

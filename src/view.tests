@@ -97,3 +97,17 @@ test "every cell of the pictures and the table has its own shade's tint" {
   expect side_by_side(picture, picture, "PROOF 1", :colored).count(cell) == 2 * press.area
   expect mixing_table(:colored).contains("{cell} {shade.name} ")
 }
+
+test "only the wrong cells keep their letters and tints, and no line ends in a space" {
+  parrot = press.artwork(four_dots())
+  proof = press.print(four_dots(), press.Layout { yellow: press.Position { right: 4, down: 4 } })
+  lines = wrong_cells(parrot, proof, "PROOF 1", :plain).lines()
+  expect lines[2] == "8                                       8"
+  expect lines[6] == "4          y                            4          ."
+  expect lines[10] == "0                  r                    0                  O"
+
+  colored = wrong_cells(parrot, proof, "PROOF 1", :colored)
+  expect colored.count("\u{1b}[0m") == 4
+  expect colored.contains(draw_cell(each(Shade.yellow, :paper, :red, :orange), :colored))
+  expect not colored.contains(" \n") and not colored.ends_with(" ")
+}
