@@ -12,13 +12,14 @@ pub type Command =
   | proof
   | look(Int?)  // none stands for the latest proof, here and below
   | wrong(Int?)
+  | filter(Ink, Int?)
   | mixing_table
   | help
   | give_up
   | quit
   | blank
 
-pub type Mistake = unknown_command | no_move | unknown_move(Text) | bad_count(Text)
+pub type Mistake = unknown_command | no_move | unknown_move(Text) | bad_count(Text) | bad_filter
 
 // No longer slide could leave a plate within its travel.
 pub const max_count = 2 * travel
@@ -50,6 +51,7 @@ pub fn parse(line: Str) -> Command {
     ["look", number] => :look(number.to_int() else fail Mistake.unknown_command)
     ["wrong" | "w"] => :wrong(none)
     ["wrong" | "w", number] => :wrong(number.to_int() else fail Mistake.unknown_command)
+    ["filter" | "f", ..] => parse_filter(words[1..]) else fail Mistake.bad_filter
     ["table" | "t"] => :mixing_table
     ["help" | "h" | "?"] => :help
     ["give", "up"] => :give_up
@@ -62,6 +64,16 @@ fn plate_named(word: Str) -> Ink? {
   claim result == plate_meant(word)
 
   Ink.all.first_where(ink => word == ink.name or word == ink.key)
+}
+
+// Reads what follows the word `filter`: an ink, and then perhaps a proof's number.
+fn parse_filter(words: [Str]) -> Command? {
+  ink = try plate_named(try words.first())
+  match words[1..] {
+    [] => :filter(ink, none)
+    [number] => :filter(ink, try number.to_int())
+    else => none
+  }
 }
 
 // Adds up moves such as `left 2 up cw`, where a move with no count is made once.

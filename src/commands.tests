@@ -38,6 +38,17 @@ test "a line with a mistake anywhere in it is refused" {
   expect parse("red left 2 3") fails :unknown_move("3")
 }
 
+test "a filter names an ink, and perhaps a proof" {
+  expect parse(each("filter black", "F K")) == :filter(:black, none)
+  expect parse(each("filter red 2", "f r +2")) == :filter(:red, 2)
+  expect parse("filter blue -1") == :filter(:blue, -1)
+}
+
+test "any other filter is refused" {
+  rest = each("", "green", "0 red", "red 0 1", "red left 2", "r r", "red 99999999999999999999")
+  expect parse("{each("filter", "f")} {rest}") fails :bad_filter
+}
+
 test "a count is a whole number in range" {
   count = each("0", "-1", "41", "1.5", "2x", "99999999999999999999999")
   expect parse("red left {count}") fails :bad_count(count)
@@ -55,5 +66,5 @@ test "written moves can be typed back" (right: Slide, down: Slide, turns: press.
 }
 
 test "no line makes the parser panic" (line: Text) {
-  _ = parse(each("", "red ", "red left ", "look ", "wrong ") + line) catch _ {}
+  _ = parse(each("", "red ", "red left ", "look ", "wrong ", "f ", "f red ") + line) catch _ {}
 }

@@ -19,6 +19,7 @@ spec fn spell(words: [[u8]], command: Command) -> Bool {
     :wrong(some(number)) =>
       (first == "wrong" or first == "w") and rest.size == 1 and parsed_int(rest[0]) == number
     :wrong(none) => (first == "wrong" or first == "w") and rest.size == 0
+    :filter(ink, number) => (first == "filter" or first == "f") and spell_filter(rest, ink, number)
     :settings => (first == "settings" or first == "s") and rest.size == 0
     :proof => (first == "proof" or first == "p") and rest.size == 0
     :mixing_table => (first == "table" or first == "t") and rest.size == 0
@@ -27,6 +28,13 @@ spec fn spell(words: [[u8]], command: Command) -> Bool {
     :quit => (first == "quit" or first == "q") and rest.size == 0
     :blank => false
   }
+}
+
+spec fn spell_filter(words: [[u8]], ink: Ink, number: Int?) -> Bool {
+  if not (words.size > 0 and plate_meant(words[0]) == ink) { return false }
+  if number is none { return words.size == 1 }
+
+  words.size == 2 and parsed_int(words[1]) == number
 }
 
 spec fn plate_meant(word: [u8]) -> Ink? {

@@ -64,8 +64,15 @@ pub fn mix(inks: Inks) -> Shade {
   mixture(inks.red, inks.yellow, inks.blue, inks.black)
 }
 
+pub table alone(ink: Ink) -> Shade {
+  :red    => :red
+  :yellow => :yellow
+  :blue   => :blue
+  :black  => :black
+}
+
 // Whether a cell of this shade has this ink on it, or none if the player can't tell.
-table reveals(shade: Shade, ink: Ink) -> Bool? {
+pub table reveals(shade: Shade, ink: Ink) -> Bool? {
   :black                       | :black  => true
   :black                       | _       => none
   :purple                      | :yellow => none
@@ -73,6 +80,13 @@ table reveals(shade: Shade, ink: Ink) -> Bool? {
   :yellow or :orange or :green | :yellow => true
   :blue or :green or :purple   | :blue   => true
   _                            | _       => false
+}
+
+// Whichever inks made this shade, this ink is among them, or else it never is.
+pub spec fn must_be(shade: Shade, ink: Ink, is_there: Bool) -> Bool {
+  every inks: Inks {
+    if mix(inks) == shade { inks.has(ink) == is_there }
+  }
 }
 
 // Whichever inks made these two shades, one of them has this ink and the other doesn't.

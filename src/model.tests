@@ -17,6 +17,7 @@ pub type Step =
   | proof
   | look(ProofNumber?)
   | wrong(ProofNumber?)
+  | filter(Ink, ProofNumber?)
   | settings
   | mistake(Ink)
   | blank
@@ -122,6 +123,7 @@ fn Model.take_step(edit self, step: Step) {
     :proof => @pull_proof()
     :look(number) => @look(number)
     :wrong(number) => @wrong(number)
+    :filter(ink, number) => @filter(ink, number)
     :settings => {
       @input.add("settings\n")
       @say(listing(@moves))
@@ -204,6 +206,16 @@ fn Model.wrong(edit self, asked: ProofNumber?) {
   @say("Cells that plainly differ: {counts.join(", ")}.")
 }
 
+fn Model.filter(edit self, ink: Ink, asked: ProofNumber?) {
+  @input.add("filter {ink.name}{typed(asked)}\n")
+  number = @find_proof(asked) else return
+  left = only(ink, @parrot())
+  right = only(ink, @letters(@proofs[number]))
+  legend = "   {ink_letters[Int(ink)]} = {ink.name}   . = no {ink.name}   ? = can't tell"
+  @say(framed("THE PARROT", left, number, right) + legend)
+  @say("Cells that plainly differ: {ink.name} {differing(left, right)}.")
+}
+
 fn typed(asked: ProofNumber?) -> Text {
   if asked is some(number) { " {number}" } else { "" }
 }
@@ -218,13 +230,16 @@ fn Model.find_proof(edit self, asked: ProofNumber?) -> Int? {
   none
 }
 
+const ink_letters: List<Text> = ["r", "y", "b", "K"]
+
 // Picks one ink out of a picture's letters.
 fn only(ink: Ink, picture: [Text]) -> List<Text> {
-  (mark, has_it, hides_it) = match ink {
-    :red => ("r", "rOP", "K")
-    :yellow => ("y", "yOG", "KP")
-    :blue => ("b", "bGP", "K")
-    :black => ("K", "K", "")
+  mark = ink_letters[Int(ink)]
+  (has_it, hides_it) = match ink {
+    :red => ("rOP", "K")
+    :yellow => ("yOG", "KP")
+    :blue => ("bGP", "K")
+    :black => ("K", "")
   }
 
   picture.map(cell => {

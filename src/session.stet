@@ -21,6 +21,7 @@ const help = """
     proof           print the plates as they now stand (p)
     look [N]        see the latest proof again, or proof N
     wrong [N]       see only its wrong cells (w)
+    filter red [N]  see only one ink (f)
     settings        list your moves so far (s)
     reset [PLATE]   take back your moves for one plate, or for all four
     table           show the mixing table (t)
@@ -133,6 +134,7 @@ fn Session.obey(edit self, command: Command) -> Reply {
     }
     :look(number) => Reply { text: @look(number else @game.latest()) }
     :wrong(number) => Reply { text: @wrong(number else @game.latest()) }
+    :filter(ink, number) => Reply { text: @filter(ink, number else @game.latest()) }
     :settings => Reply { text: list_settings(@game.settings) }
     :mixing_table => Reply { text: view.mixing_table(@style) }
     :help => Reply { text: help }
@@ -161,6 +163,20 @@ fn Session.wrong(self, number: Int) -> Text {
     {view.wrong_cells(parrot, proof, "PROOF {number}", @style)}
     {@caption(parrot, proof)}
     {view.plain_differences(Ink.all, parrot, proof)}
+    """
+}
+
+fn Session.filter(self, ink: Ink, number: Int) -> Text {
+  claim not is_praise(result)
+
+  if not @game.has_proof(number) { return @explain_missing(number) }
+
+  parrot = @game.job.parrot()
+  proof = @game.picture(number)
+  """
+    {view.one_ink(ink, parrot, proof, "PROOF {number}", @style)}
+       {view.ink_legend(ink)}
+    {view.plain_differences([ink], parrot, proof)}
     """
 }
 
@@ -245,6 +261,7 @@ fn explain_mistake(mistake: Mistake) -> Text {
     :no_move => "Say how the plate should move, as in: red left 2"
     :unknown_move(word) => "{quoted(word)} isn't a move. Use left, right, up, down, cw or ccw."
     :bad_count(word) => "{quoted(word)} isn't a count from 1 to {max_count}."
+    :bad_filter => "Say an ink, then a proof or a turn if you like, as in: filter red 0 cw"
   }
 }
 

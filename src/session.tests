@@ -29,6 +29,7 @@ table Refused | line: Str          | reply: Str {
   repeated    | "proof"            | "Proof 0 had these settings, so keep the sheet. Type: look 0"
   unpulled    | "look 1"           | "There's no proof 1. The first is 0, and the latest is 0."
   no_wrong    | "wrong 1"          | "There's no proof 1. The first is 0, and the latest is 0."
+  no_filter   | "filter red 1"     | "There's no proof 1. The first is 0, and the latest is 0."
   negative    | "look -1"          | "There's no proof -1. The first is 0, and the latest is 0."
 }
 
@@ -40,7 +41,7 @@ test "a line that's refused says why, and changes nothing" {
 }
 
 test "looking around costs nothing, and shows nothing of moves that haven't been proofed" {
-  line = each("look", "look 0", "wrong", "wrong 0", "table", "help", "")
+  line = each("look", "look 0", "wrong", "wrong 0", "filter red", "table", "help", "")
   var moved = Session(7, :journeyman), unmoved = Session(7, :journeyman)
   _ = moved.says("red right 2 down 2")
   before = moved.game

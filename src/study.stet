@@ -1,9 +1,9 @@
 // Ways to study a proof. They're given pictures and never a job, so they can't tell its secrets.
-import ./inks { Ink, Shade, must_differ, plainly_differ }
+import ./inks { Ink, Shade, alone, must_be, must_differ, plainly_differ, reveals }
 import ./press { Picture, area }
 
 // What's drawn in one cell.
-pub type Mark = letter(Shade) | blank
+pub type Mark = letter(Shade) | unknown | blank
 
 pub type Drawing = List<Mark> where it.size == area
 
@@ -22,6 +22,22 @@ pub fn wrong_cells(picture: Picture, other: Picture) -> Drawing {
   List.filled_by(area, cell => {
     if picture[cell] == other[cell] { Mark.blank } else { Mark.letter(picture[cell]) }
   })
+}
+
+// Shows a picture as if only this ink had been printed, as far as its shades can tell.
+pub fn one_ink(picture: Picture, ink: Ink) -> Drawing {
+  claim every cell in 0..area { result[cell] == mark_for(picture[cell], ink) }
+
+  picture.map(shade => mark_for(shade, ink))
+}
+
+fn mark_for(shade: Shade, ink: Ink) -> Mark {
+  claim (result == :letter(alone(ink))) == must_be(shade, ink, true)
+  claim (result == :letter(:paper)) == must_be(shade, ink, false)
+  claim (result == :unknown) == not (must_be(shade, ink, true) or must_be(shade, ink, false))
+
+  is_there = reveals(shade, ink) else return :unknown
+  :letter(if is_there { alone(ink) } else { :paper })
 }
 
 pub fn count_plain_differences(ink: Ink, a: Picture, b: Picture) -> Int {

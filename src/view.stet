@@ -1,5 +1,5 @@
 // Turns the game's values into the lines that the player reads.
-import ./inks { Ink, Inks, Shade, color_mixtures, mix }
+import ./inks { Ink, Inks, Shade, alone, color_mixtures, mix }
 import ./press { Picture, side }
 import ./study { Drawing, Mark, count_plain_differences }
 
@@ -30,6 +30,7 @@ fn draw_cell(shade: Shade, style: Style) -> Text {
 fn draw_mark(mark: Mark, style: Style) -> Text {
   match mark {
     :letter(shade) => draw_cell(shade, style)
+    :unknown => "? "
     :blank => "  "
   }
 }
@@ -66,6 +67,10 @@ pub fn legend() -> Text {
   entries.join("   ")
 }
 
+pub fn ink_legend(ink: Ink) -> Text {
+  "{alone(ink).letter} = {ink.name}   . = no {ink.name}   ? = can't tell"
+}
+
 pub fn plain_differences(inks: [Ink], parrot: Picture, proof: Picture) -> Text {
   counts = inks.map(ink => "{ink.name} {count_plain_differences(ink, parrot, proof)}")
   "Cells that plainly differ: {counts.join(", ")}."
@@ -77,6 +82,10 @@ pub fn side_by_side(parrot: Picture, proof: Picture, title: Str, style: Style) -
 
 pub fn wrong_cells(parrot: Picture, proof: Picture, title: Str, style: Style) -> Text {
   frame(study.wrong_cells(parrot, proof), study.wrong_cells(proof, parrot), title, style)
+}
+
+pub fn one_ink(ink: Ink, parrot: Picture, proof: Picture, title: Str, style: Style) -> Text {
+  frame(study.one_ink(parrot, ink), study.one_ink(proof, ink), title, style)
 }
 
 // Draws a proof to the right of the parrot, in under 80 columns.
