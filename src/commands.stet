@@ -3,7 +3,7 @@ part grammar
 
 import ./inks { Ink }
 import ./jobs { travel }
-import ./press { Position }
+import ./press { Position, QuarterTurns }
 
 pub type Command =
   | adjust(Ink, Position)
@@ -12,7 +12,7 @@ pub type Command =
   | proof
   | look(Int?)  // none stands for the latest proof, here and below
   | wrong(Int?)
-  | filter(Ink, Int?)
+  | filter(Ink, Int?, QuarterTurns)
   | mixing_table
   | help
   | give_up
@@ -66,14 +66,22 @@ fn plate_named(word: Str) -> Ink? {
   Ink.all.first_where(ink => word == ink.name or word == ink.key)
 }
 
-// Reads what follows the word `filter`: an ink, and then perhaps a proof's number.
+// Reads what follows the word `filter`: an ink, perhaps a proof's number, and perhaps a turn.
 fn parse_filter(words: [Str]) -> Command? {
   ink = try plate_named(try words.first())
-  match words[1..] {
-    [] => :filter(ink, none)
-    [number] => :filter(ink, try number.to_int())
-    else => none
-  }
+  number = words.get(1)?.to_int()
+  turn_start = if number is none { 1 } else { 2 }
+  :filter(ink, number, try parse_turn(words[turn_start..]))
+}
+
+// Reads at most one move, which has to be a turn.
+fn parse_turn(words: [Str]) -> QuarterTurns? {
+  name = words.first() else return 0
+  move = try move_named(name)
+  if move.turns == 0 or words.size > 2 { return none }
+
+  count = if words.size == 2 { try count_in(words[1]) } else { 1 }
+  move.turns * count % 4
 }
 
 // Adds up moves such as `left 2 up cw`, where a move with no count is made once.
@@ -91,13 +99,12 @@ fn parse_moves(words: [Str]) -> Position {
     invariant if 0 < at < words.size { not (is_move(typed[at - 1]) and is_count(typed[at])) }
 
     word = words[at]
-    move = Move.all.first_where(known => word == known.name or word == known.key)
-      else fail Mistake.unknown_move(word)
+    move = move_named(word) else fail Mistake.unknown_move(word)
     at += 1
 
     var count = 1
     if words.get(at) is some(next) and not next[0].is_letter() {
-      count = parse_count(next)
+      count = count_in(next) else fail Mistake.bad_count(next)
       at += 1
     }
 
@@ -111,9 +118,13 @@ fn parse_moves(words: [Str]) -> Position {
   total
 }
 
-fn parse_count(word: Str) -> Int {
+fn move_named(word: Str) -> Move? {
+  Move.all.first_where(move => word == move.name or word == move.key)
+}
+
+fn count_in(word: Str) -> Int? {
   if word.parse_digits(10) is some(count) and 1 <= count <= max_count { return Int(count) }
-  fail Mistake.bad_count(word)
+  none
 }
 
 // Writes a position as the moves that would reach it, so that the player can type them back.

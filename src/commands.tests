@@ -39,9 +39,18 @@ test "a line with a mistake anywhere in it is refused" {
 }
 
 test "a filter names an ink, and perhaps a proof" {
-  expect parse(each("filter black", "F K")) == :filter(:black, none)
-  expect parse(each("filter red 2", "f r +2")) == :filter(:red, 2)
-  expect parse("filter blue -1") == :filter(:blue, -1)
+  expect parse(each("filter black", "F K")) == :filter(:black, none, 0)
+  expect parse(each("filter red 2", "f r +2")) == :filter(:red, 2, 0)
+  expect parse("filter blue -1") == :filter(:blue, -1, 0)
+}
+
+test "a filter can end with one turn" {
+  expect parse(each("f y cw", "f y ccw 3", "f y CW 05")) == :filter(:yellow, none, 1)
+  expect parse("f y 1 cw 2") == :filter(:yellow, 1, 2)
+  expect parse("f y 2 ccw") == :filter(:yellow, 2, 3)
+  expect parse(each("f y cw 4", "f y ccw 40")) == :filter(:yellow, none, 0)
+  turn = each("cw 0", "cw 41", "cw +1", "cw cw", "cw 1 1", "cw left", "9 up", "0 ccw 2 cw")
+  expect parse("filter red {turn}") fails :bad_filter
 }
 
 test "any other filter is refused" {
@@ -66,5 +75,7 @@ test "written moves can be typed back" (right: Slide, down: Slide, turns: press.
 }
 
 test "no line makes the parser panic" (line: Text) {
-  _ = parse(each("", "red ", "red left ", "look ", "wrong ", "f ", "f red ") + line) catch _ {}
+  _ = parse(
+    each("", "red ", "red left ", "look ", "wrong ", "f ", "f red ", "f r cw ") + line
+  ) catch _ {}
 }

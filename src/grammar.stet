@@ -19,7 +19,8 @@ spec fn spell(words: [[u8]], command: Command) -> Bool {
     :wrong(some(number)) =>
       (first == "wrong" or first == "w") and rest.size == 1 and parsed_int(rest[0]) == number
     :wrong(none) => (first == "wrong" or first == "w") and rest.size == 0
-    :filter(ink, number) => (first == "filter" or first == "f") and spell_filter(rest, ink, number)
+    :filter(ink, number, turns) =>
+      (first == "filter" or first == "f") and spell_filter(rest, ink, number, turns)
     :settings => (first == "settings" or first == "s") and rest.size == 0
     :proof => (first == "proof" or first == "p") and rest.size == 0
     :mixing_table => (first == "table" or first == "t") and rest.size == 0
@@ -30,11 +31,20 @@ spec fn spell(words: [[u8]], command: Command) -> Bool {
   }
 }
 
-spec fn spell_filter(words: [[u8]], ink: Ink, number: Int?) -> Bool {
+spec fn spell_filter(words: [[u8]], ink: Ink, number: Int?, turns: Int) -> Bool {
   if not (words.size > 0 and plate_meant(words[0]) == ink) { return false }
-  if number is none { return words.size == 1 }
+  if number is none { return spell_turn(words[1..], turns) }
 
-  words.size == 2 and parsed_int(words[1]) == number
+  words.size > 1 and parsed_int(words[1]) == number and spell_turn(words[2..], turns)
+}
+
+// No words are no turn. Otherwise there's one `cw` or `ccw`, with or without a count.
+spec fn spell_turn(words: [[u8]], turns: Int) -> Bool {
+  first = words.first() else return turns == 0
+  count = if words.size > 1 { words[1].parse_digits(10) else 1 } else { 1 }
+  (first == "cw" or first == "ccw")
+    and (words.size == 1 or (words.size == 2 and is_count(words[1])))
+    and turns == (count * step(first).2).floor_mod(4)
 }
 
 spec fn plate_meant(word: [u8]) -> Ink? {

@@ -9,6 +9,8 @@ pub type Direction = left | right | up | down | cw | ccw
 pub type Count = Int where 1 <= it <= 40
 pub type ProofNumber = Int where -1 <= it <= 7
 
+pub type Turn = cw(Count) | ccw(Count)
+
 pub type Step =
   | move(Ink, Direction, Count)
   | move_and_proof(Ink, Direction)
@@ -17,7 +19,7 @@ pub type Step =
   | proof
   | look(ProofNumber?)
   | wrong(ProofNumber?)
-  | filter(Ink, ProofNumber?)
+  | filter(Ink, ProofNumber?, Turn?)
   | settings
   | mistake(Ink)
   | blank
@@ -123,7 +125,7 @@ fn Model.take_step(edit self, step: Step) {
     :proof => @pull_proof()
     :look(number) => @look(number)
     :wrong(number) => @wrong(number)
-    :filter(ink, number) => @filter(ink, number)
+    :filter(ink, number, turn) => @filter(ink, number, turn)
     :settings => {
       @input.add("settings\n")
       @say(listing(@moves))
@@ -206,14 +208,36 @@ fn Model.wrong(edit self, asked: ProofNumber?) {
   @say("Cells that plainly differ: {counts.join(", ")}.")
 }
 
-fn Model.filter(edit self, ink: Ink, asked: ProofNumber?) {
-  @input.add("filter {ink.name}{typed(asked)}\n")
+fn Model.filter(edit self, ink: Ink, asked: ProofNumber?, turn: Turn?) {
+  (words, quarters) = match turn {
+    none => ("", 0)
+    some(:cw(count)) => (" cw {count}", count % 4)
+    some(:ccw(count)) => (" ccw {count}", (-count).floor_mod(4))
+  }
+
+  @input.add("filter {ink.name}{typed(asked)}{words}\n")
   number = @find_proof(asked) else return
-  left = only(ink, @parrot())
+  var left = only(ink, @parrot())
+  for _ in 0..quarters { left = turned_clockwise(left) }
   right = only(ink, @letters(@proofs[number]))
   legend = "   {ink_letters[Int(ink)]} = {ink.name}   . = no {ink.name}   ? = can't tell"
-  @say(framed("THE PARROT", left, number, right) + legend)
+  (name, undo) = [("", ""), ("cw", "ccw"), ("cw 2", "cw 2"), ("ccw", "cw")][quarters]
+  heading = if quarters == 0 { "THE PARROT" } else { "THE PARROT, TURNED {name}" }
+  @say(framed(heading, left, number, right) + legend)
   @say("Cells that plainly differ: {ink.name} {differing(left, right)}.")
+  if quarters != 0 {
+    @say("If the shapes match, {ink.name} was turned {name} here, and {undo} undoes that.")
+  }
+}
+
+// Each column, read from the bottom up, becomes a row.
+fn turned_clockwise(picture: [Text]) -> List<Text> {
+  var cells = List<Text>()
+  for column in 0..17 {
+    for row in reverse 0..17 { cells.push(picture[17 * row + column]) }
+  }
+
+  cells
 }
 
 fn typed(asked: ProofNumber?) -> Text {

@@ -152,6 +152,22 @@ pub proof fn artwork_is_the_plates_mixed(plates: Plates) {
   claim every cell in 0..area { artwork(plates)[cell] == mix(plates[cell]) }
 }
 
+// Turns a whole picture clockwise on its middle cell, just as a plate turns.
+pub fn turned(picture: Picture, turns: QuarterTurns) -> Picture {
+  claim every x in 0..side {
+    every y in 0..side {
+      (column, row) = landing(Position { turns }, x, y)
+      result[row * side + column] == picture[y * side + x]
+    }
+  }
+
+  List.filled_by(area, cell => {
+    source = cell_over(Position { turns }, cell % side, cell / side)
+      else panic("a square that's only turned covers every cell")
+    picture[source]
+  })
+}
+
 pub fn count_differences(a: Picture, b: Picture) -> Int {
   claim result == range_list(0, area).count(cell => a[cell] != b[cell])
   claim (result == 0) == (a == b)

@@ -1,4 +1,4 @@
-import ./samples { plates_with }
+import ./samples { four_dots, plates_with }
 
 // Lists the cells that aren't bare, as column, row and shade.
 fn marks(picture: Picture) -> List<(Int, Int, Shade)> {
@@ -45,4 +45,10 @@ test "differences are counted by the cell" {
   expect count_differences(artwork(plates), artwork(plates)) == 0
   expect count_differences(artwork(plates), print(plates, Layout { red: Position { down: 1 } }))
     == 2
+}
+
+test "a turned picture is what the plates print when they're all turned" {
+  turn = Position { turns: each(0..4) }
+  layout = Layout { red: turn, yellow: turn, blue: turn, black: turn }
+  expect turned(artwork(four_dots()), turn.turns) == print(four_dots(), layout)
 }

@@ -88,7 +88,8 @@ spec fn shows_as_told(command: Command, earlier: Game, later: Session, reply: Re
     :look(number) => reply.text == later.look(number else later.game.latest())
       and shows_proof(later, number else later.game.latest(), reply)
     :wrong(number) => reply.text == later.wrong(number else later.game.latest())
-    :filter(ink, number) => reply.text == later.filter(ink, number else later.game.latest())
+    :filter(ink, number, turns) =>
+      reply.text == later.filter(ink, number else later.game.latest(), turns)
     :mixing_table => reply.text == view.mixing_table(later.style)
     :help => reply.text == help
     :quit => reply.text == later.farewell()
@@ -131,7 +132,10 @@ pub proof fn screens_keep_the_secret(a: Session, b: Session, number: Int) {
   claim a.opening() == b.opening()
   claim a.look(number) == b.look(number)
   claim a.wrong(number) == b.wrong(number)
-  claim every ink: Ink { a.filter(ink, number) == b.filter(ink, number) }
+  claim every ink: Ink {
+    every turns in 0..4 { a.filter(ink, number, turns) == b.filter(ink, number, turns) }
+  }
+
   claim if a.game.outcome() != :out_of_sheets { a.judge_proof() == b.judge_proof() }
   claim a.farewell() == b.farewell()
 }

@@ -6,7 +6,7 @@ import ./commands { Command, Mistake, asks_for, max_count, moves_for }
 import ./game { Game, Refusal }
 import ./inks { Ink }
 import ./jobs { Level, travel }
-import ./press { Layout, Picture, Position, count_differences }
+import ./press { Layout, Picture, Position, QuarterTurns, count_differences }
 import ./view { Style }
 
 pub type Session { game: Game, number: u64, level: Level, style: Style }
@@ -21,7 +21,7 @@ const help = """
     proof           print the plates as they now stand (p)
     look [N]        see the latest proof again, or proof N
     wrong [N]       see only its wrong cells (w)
-    filter red [N]  see only one ink (f)
+    filter red [N]  see only one ink; end with cw or ccw to turn the parrot (f)
     settings        list your moves so far (s)
     reset [PLATE]   take back your moves for one plate, or for all four
     table           show the mixing table (t)
@@ -134,7 +134,7 @@ fn Session.obey(edit self, command: Command) -> Reply {
     }
     :look(number) => Reply { text: @look(number else @game.latest()) }
     :wrong(number) => Reply { text: @wrong(number else @game.latest()) }
-    :filter(ink, number) => Reply { text: @filter(ink, number else @game.latest()) }
+    :filter(ink, number, turns) => Reply { text: @filter(ink, number else @game.latest(), turns) }
     :settings => Reply { text: list_settings(@game.settings) }
     :mixing_table => Reply { text: view.mixing_table(@style) }
     :help => Reply { text: help }
@@ -166,18 +166,12 @@ fn Session.wrong(self, number: Int) -> Text {
     """
 }
 
-fn Session.filter(self, ink: Ink, number: Int) -> Text {
+fn Session.filter(self, ink: Ink, number: Int, turns: QuarterTurns) -> Text {
   claim not is_praise(result)
 
   if not @game.has_proof(number) { return @explain_missing(number) }
 
-  parrot = @game.job.parrot()
-  proof = @game.picture(number)
-  """
-    {view.one_ink(ink, parrot, proof, "PROOF {number}", @style)}
-       {view.ink_legend(ink)}
-    {view.plain_differences([ink], parrot, proof)}
-    """
+  view.filter(ink, turns, @game.job.parrot(), @game.picture(number), "PROOF {number}", @style)
 }
 
 fn Session.explain_missing(self, number: Int) -> Text {

@@ -41,7 +41,7 @@ test "a line that's refused says why, and changes nothing" {
 }
 
 test "looking around costs nothing, and shows nothing of moves that haven't been proofed" {
-  line = each("look", "look 0", "wrong", "wrong 0", "filter red", "table", "help", "")
+  line = each("look", "look 0", "wrong", "wrong 0", "filter red", "f r 0 cw", "table", "help", "")
   var moved = Session(7, :journeyman), unmoved = Session(7, :journeyman)
   _ = moved.says("red right 2 down 2")
   before = moved.game

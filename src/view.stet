@@ -1,6 +1,7 @@
 // Turns the game's values into the lines that the player reads.
+import ./commands { moves_for }
 import ./inks { Ink, Inks, Shade, alone, color_mixtures, mix }
-import ./press { Picture, side }
+import ./press { Picture, Position, QuarterTurns, side }
 import ./study { Drawing, Mark, count_plain_differences }
 
 // Color only tints the letters, so a player without it sees all of the same information.
@@ -67,32 +68,59 @@ pub fn legend() -> Text {
   entries.join("   ")
 }
 
-pub fn ink_legend(ink: Ink) -> Text {
-  "{alone(ink).letter} = {ink.name}   . = no {ink.name}   ? = can't tell"
-}
-
 pub fn plain_differences(inks: [Ink], parrot: Picture, proof: Picture) -> Text {
   counts = inks.map(ink => "{ink.name} {count_plain_differences(ink, parrot, proof)}")
   "Cells that plainly differ: {counts.join(", ")}."
 }
 
 pub fn side_by_side(parrot: Picture, proof: Picture, title: Str, style: Style) -> Text {
-  frame(study.whole(parrot), study.whole(proof), title, style)
+  frame(study.whole(parrot), heading(0), study.whole(proof), title, style)
 }
 
 pub fn wrong_cells(parrot: Picture, proof: Picture, title: Str, style: Style) -> Text {
-  frame(study.wrong_cells(parrot, proof), study.wrong_cells(proof, parrot), title, style)
+  left = study.wrong_cells(parrot, proof)
+  frame(left, heading(0), study.wrong_cells(proof, parrot), title, style)
 }
 
-pub fn one_ink(ink: Ink, parrot: Picture, proof: Picture, title: Str, style: Style) -> Text {
-  frame(study.one_ink(parrot, ink), study.one_ink(proof, ink), title, style)
+// The whole reply to `filter`. The cells are compared as they're drawn, with the parrot turned.
+pub fn filter(
+  ink: Ink,
+  turns: QuarterTurns,
+  parrot: Picture,
+  proof: Picture,
+  title: Str,
+  style: Style,
+) -> Text {
+  turned = press.turned(parrot, turns)
+  text = """
+    {frame(study.one_ink(turned, ink), heading(turns), study.one_ink(proof, ink), title, style)}
+       {alone(ink).letter} = {ink.name}   . = no {ink.name}   ? = can't tell
+    {plain_differences([ink], turned, proof)}
+    """
+
+  if turns == 0 { text } else { "{text}\n{turn_hint(ink, Position { turns })}" }
+}
+
+fn turn_hint(ink: Ink, turn: Position) -> Text {
+  undo = moves_for(turn.opposite())
+  "If the shapes match, {ink.name} was turned {moves_for(turn)} here, and {undo} undoes that."
+}
+
+fn heading(turns: QuarterTurns) -> Text {
+  if turns == 0 { "THE PARROT" } else { "THE PARROT, TURNED {moves_for(Position { turns })}" }
 }
 
 // Draws a proof to the right of the parrot, in under 80 columns.
-fn frame(parrot: Drawing, proof: Drawing, title: Str, style: Style) -> Text {
+fn frame(
+  parrot: Drawing,
+  parrot_title: Str,
+  proof: Drawing,
+  proof_title: Str,
+  style: Style,
+) -> Text {
   ruler = List.filled_by(side, column => "{from_middle(column)} ").join("")
   var lines: List<Text> = [
-    paired(" ", "THE PARROT".pad_end(2 * side), title),
+    paired(" ", parrot_title.pad_end(2 * side), proof_title),
     paired(" ", ruler, ruler),
   ]
 

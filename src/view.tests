@@ -115,7 +115,7 @@ test "only the wrong cells keep their letters and tints, and no line ends in a s
 test "a filter's letters have their usual tints, and a question mark has none" {
   ink = each(Ink.all)
   picture = press.artwork(four_dots())
-  drawing = one_ink(ink, picture, picture, "PROOF 1", :colored)
+  drawing = filter(ink, 0, picture, picture, "PROOF 1", :colored)
   hidden = if ink == :black { 0 } else { 2 }
   expect drawing.count(draw_cell(alone(ink), :colored)) == 2
   expect drawing.count("\u{1b}[0m? \u{1b}[38") == hidden
