@@ -80,6 +80,81 @@ test "a game can be won on each of its sheets, and not after the last" with scen
   check_against_model(7, each(Level.all), steps, :give_up)
 }
 
+// These are the owner's own examples, so they mustn't be remade from the program's output.
+const filters_replies: [u8] = embed "replies/filters.txt"
+const turns_replies: [u8] = embed "replies/turns.txt"
+const unproofed_moves_replies: [u8] = embed "replies/unproofed_moves.txt"
+const earlier_proof_replies: [u8] = embed "replies/earlier_proof.txt"
+const refusals_replies: [u8] = embed "replies/refusals.txt"
+const whole_game_replies: [u8] = embed "replies/whole_game.txt"
+
+fn check_replies(arguments: Str, lines: [Str], replies: [u8]) {
+  with_game(() => {
+    opening = played(arguments, "").cut_text("To try this job again").0
+    expect played(arguments, lines.join("\n")) == opening + replies.utf8_lossy()
+  })
+}
+
+test "a filter shows one ink" with scenarios {
+  check_replies("--job 7", ["filter red", "filter yellow 0", "F K"], filters_replies)
+}
+
+test "a filter turns the parrot, and no plate" with scenarios {
+  lines = ["filter black cw", "f b 0 ccw 2", "filter yellow cw 3", "filter red cw 4", "settings"]
+  check_replies("--job 12 --level master", lines, turns_replies)
+}
+
+test "studying shows nothing of moves that haven't been proofed" with scenarios {
+  lines = ["red right 2 down 2", "filter red", "wrong", "settings"]
+  check_replies("--job 7", lines, unproofed_moves_replies)
+}
+
+test "the latest proof is studied, unless another is named" with scenarios {
+  lines = [
+    "red right 2 down 2",
+    "yellow down 2",
+    "black left 2 up 2 cw 2",
+    "proof",
+    "w",
+    "filter red",
+    "filter red 0",
+    "wrong 0",
+  ]
+
+  check_replies("--job 7", lines, earlier_proof_replies)
+}
+
+test "a bad filter or wrong is refused, and the help says how to write them" with scenarios {
+  lines = [
+    "filter", "filter green", "filter red left 2", "filter red cw 0", "filter red cw 41",
+    "filter red cw cw", "filter red 0 1", "filter 0 red", "f red 9 up", "filter red 1",
+    "filter red 2 cw", "wrong -1", "wrong red", "w 0 0", "help",
+  ]
+
+  check_replies("--job 7", lines, refusals_replies)
+}
+
+test "a game that's studied along the way can be won on its last sheet" with scenarios {
+  lines = [
+    "black left 20",
+    "proof",
+    "filter yellow",
+    "reset",
+    "red up 1 cw",
+    "yellow right 2 up 2 ccw",
+    "blue left 1 down 1",
+    "black left 2 down 2 ccw",
+    "blue up",
+    "proof",
+    "wrong",
+    "filter blue",
+    "blue down",
+    "proof",
+  ]
+
+  check_replies("--job 12 --level master", lines, whole_game_replies)
+}
+
 // These are README.md's numbers, written out so that they don't come from the code.
 table Promise | slips: Str                                  | sheets: Int {
   apprentice  | "1 cell each way, and none has turned"      | 6

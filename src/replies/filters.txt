@@ -1,0 +1,64 @@
+   THE PARROT                              PROOF 0
+   8 7 6 5 4 3 2 1 0 1 2 3 4 5 6 7 8       8 7 6 5 4 3 2 1 0 1 2 3 4 5 6 7 8
+8  . . . . . . . . . . . . . . . . .    8  . . . . . r r . . . r . . . . . .
+7  . . . . . . . . r r r r . . . . .    7  . . . . . r r . . . . . . . . . .
+6  . . . . . . . r r . . . r . . . .    6  . . . . . r r . . . . . . . . . .
+5  . . . . . . . r r . ? . ? ? ? . .    5  . . . . r r r r r r . . . . . . .
+4  . . . . . . . r r . . . ? ? ? ? .    4  . . . r r r r r r r r . . . . . .
+3  . . . . . . r r r r r r ? . ? ? .    3  . . r r r r r r r r r . . . . . .
+2  . . . . . r r r r r r r r . . ? .    2  . . . r ? ? ? ? ? ? ? ? ? ? ? ? ?
+1  . . . . r r r r r r r r r . . . .    1  . . . . r r r r ? r ? . . . . . .
+0  . . . . . r r r r r r r r . . . .    0  . . . . . r r r r . . . . . . . .
+1  . . . . . . r r r r r r . . . . .    1  . . . . . . . . . . . . . . . . .
+2  . . . . . . . r r r r . . . . . .    2  . . . . . . . . . . . . . . . . .
+3  . . . . . . . . ? . ? . . . . . .    3  . . . . . . . . . . . . . . . . .
+4  . . ? ? ? ? ? ? ? ? ? ? ? ? ? . .    4  . . . ? . . . . . . . . . . . . .
+5  . . . . . . . . . . . . . . . . .    5  . . . ? ? . ? . . . . . . . . . .
+6  . . . . . . . . . . . . . . . . .    6  . . . ? ? ? ? . . . . . . . . . .
+7  . . . . . . . . . . . . . . . . .    7  . . . . ? ? ? . ? . . . . . . . .
+8  . . . . . . . . . . . . . . . . .    8  . . . . . . . . . . . . . . . . .
+   r = red   . = no red   ? = can't tell
+Cells that plainly differ: red 46.
+   THE PARROT                              PROOF 0
+   8 7 6 5 4 3 2 1 0 1 2 3 4 5 6 7 8       8 7 6 5 4 3 2 1 0 1 2 3 4 5 6 7 8
+8  . . . . . . . . . . . . . . . . .    8  . . . . . . . . . . . . . . . . .
+7  . . . . . . . . . . . . . . . . .    7  . . . . . . . . . . . . . . . . .
+6  . . . . . . . . . . . . . . . . .    6  . . . . . . . . . . . . . . . . .
+5  . . . . . . . . . . ? . ? ? ? . .    5  . . . . . . . . . . . . . . . . .
+4  . . . . . . . . . . . . ? ? ? ? .    4  . . . . . . . . . . . . . . . . .
+3  . . . . . . . . . . . . ? . ? ? .    3  . . . . y y . . . . . . . . . . .
+2  . . . . . . . . . ? ? ? ? . . ? .    2  . . . . ? ? ? ? ? ? ? ? ? ? ? ? ?
+1  . . . . ? ? . . . . ? ? ? . . . .    1  . . . . . . y y ? ? ? . . . . . .
+0  . . . . . ? ? . . . ? ? ? . . . .    0  . . . . . ? . . . . . . . . . . .
+1  . . . . . . ? ? . ? ? ? . . . . .    1  . . . . . y y y . . . . . . . . .
+2  . . . . . . . ? ? ? ? . . . . . .    2  . . . . . y y y . . . . . . . . .
+3  . . . . . y y y ? . ? . . . . . .    3  . . . . y y y y . . . . . . . . .
+4  . . ? ? ? ? ? ? ? ? ? ? ? ? ? . .    4  . . . ? y . y y . . . . . . . . .
+5  . . . . y y y y . . . . . . . . .    5  . . . ? ? . ? y . . . . . . . . .
+6  . . . y y . y y . . . . . . . . .    6  . . . ? ? ? ? . . . . . . . . . .
+7  . . . y . . y y . . . . . . . . .    7  . . . . ? ? ? . ? . . . . . . . .
+8  . . . . . . . . . . . . . . . . .    8  . . . . . . . . . . . . . . . . .
+   y = yellow   . = no yellow   ? = can't tell
+Cells that plainly differ: yellow 12.
+   THE PARROT                              PROOF 0
+   8 7 6 5 4 3 2 1 0 1 2 3 4 5 6 7 8       8 7 6 5 4 3 2 1 0 1 2 3 4 5 6 7 8
+8  . . . . . . . . . . . . . . . . .    8  . . . . . . . . . . . . . . . . .
+7  . . . . . . . . . . . . . . . . .    7  . . . . . . . . . . . . . . . . .
+6  . . . . . . . . . . . . . . . . .    6  . . . . . . . . . . . . . . . . .
+5  . . . . . . . . . . K . K K K . .    5  . . . . . . . . . . . . . . . . .
+4  . . . . . . . . . . . . K K K K .    4  . . . . . . . . . . . . . . . . .
+3  . . . . . . . . . . . . K . K K .    3  . . . . . . . . . . . . . . . . .
+2  . . . . . . . . . . . . . . . K .    2  . . . . K K K K K K K K K K K K K
+1  . . . . . . . . . . . . . . . . .    1  . . . . . . . . K . K . . . . . .
+0  . . . . . . . . . . . . . . . . .    0  . . . . . . . . . . . . . . . . .
+1  . . . . . . . . . . . . . . . . .    1  . . . . . . . . . . . . . . . . .
+2  . . . . . . . . . . . . . . . . .    2  . . . . . . . . . . . . . . . . .
+3  . . . . . . . . K . K . . . . . .    3  . . . . . . . . . . . . . . . . .
+4  . . K K K K K K K K K K K K K . .    4  . . . K . . . . . . . . . . . . .
+5  . . . . . . . . . . . . . . . . .    5  . . . K K . K . . . . . . . . . .
+6  . . . . . . . . . . . . . . . . .    6  . . . K K K K . . . . . . . . . .
+7  . . . . . . . . . . . . . . . . .    7  . . . . K K K . K . . . . . . . .
+8  . . . . . . . . . . . . . . . . .    8  . . . . . . . . . . . . . . . . .
+   K = black   . = no black   ? = can't tell
+Cells that plainly differ: black 50.
+To try this job again, start with --job 7 --level journeyman
