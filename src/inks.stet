@@ -89,6 +89,14 @@ pub spec fn must_be(shade: Shade, ink: Ink, is_there: Bool) -> Bool {
   }
 }
 
+pub proof fn reveals_all_that_is_certain(shade: Shade, ink: Ink) {
+  claim (reveals(shade, ink) == true) == must_be(shade, ink, true)
+  claim (reveals(shade, ink) == false) == must_be(shade, ink, false)
+
+  // A shade that hides the ink can be mixed with it or without it.
+  prove mix(inks_for(shade, true)) == shade and mix(inks_for(shade, false)) == shade
+}
+
 // Whichever inks made these two shades, one of them has this ink and the other doesn't.
 pub spec fn must_differ(ink: Ink, one: Shade, other: Shade) -> Bool {
   every a: Inks {

@@ -36,6 +36,7 @@ fn mark_for(shade: Shade, ink: Ink) -> Mark {
   claim (result == :letter(:paper)) == must_be(shade, ink, false)
   claim (result == :unknown) == not (must_be(shade, ink, true) or must_be(shade, ink, false))
 
+  proof inks.reveals_all_that_is_certain(shade, ink)
   is_there = reveals(shade, ink) else return :unknown
   :letter(if is_there { alone(ink) } else { :paper })
 }

@@ -68,7 +68,15 @@ pub fn legend() -> Text {
   entries.join("   ")
 }
 
+// Such a line can't be taken for the announcement of a win.
+pub spec fn ends_with_count(text: [u8]) -> Bool {
+  text.size >= 2 and text[text.size - 2].is_digit()
+}
+
 pub fn plain_differences(inks: [Ink], parrot: Picture, proof: Picture) -> Text {
+  require inks.size > 0
+  claim ends_with_count(result)
+
   counts = inks.map(ink => "{ink.name} {count_plain_differences(ink, parrot, proof)}")
   "Cells that plainly differ: {counts.join(", ")}."
 }
@@ -91,6 +99,8 @@ pub fn filter(
   title: Str,
   style: Style,
 ) -> Text {
+  claim ends_with_count(result) or result.ends_with("that.")
+
   turned = press.turned(parrot, turns)
   text = """
     {frame(study.one_ink(turned, ink), heading(turns), study.one_ink(proof, ink), title, style)}
