@@ -118,7 +118,7 @@ fn cell_over(position: Position, column: Int, row: Int) -> Int? {
   }
 }
 
-fn lays_ink(plates: Plates, layout: Layout, ink: Ink, cell: Int) -> Bool {
+pub fn lays_ink(plates: Plates, layout: Layout, ink: Ink, cell: Int) -> Bool {
   claim result == any source in 0..area {
     plates[source].has(ink)
       and landing(layout.of(ink), source % side, source / side) == (cell % side, cell / side)
@@ -166,6 +166,14 @@ pub fn turned(picture: Picture, turns: QuarterTurns) -> Picture {
       else panic("a square that's only turned covers every cell")
     picture[source]
   })
+}
+
+pub proof fn turning_the_artwork_turns_each_plate(plates: Plates, turns: QuarterTurns) {
+  spec turn = Position { turns }
+  spec layout = Layout { red: turn, yellow: turn, blue: turn, black: turn }
+  claim every cell in 0..area {
+    turned(artwork(plates), turns)[cell] == print(plates, layout)[cell]
+  }
 }
 
 pub fn count_differences(a: Picture, b: Picture) -> Int {

@@ -139,3 +139,21 @@ pub proof fn screens_keep_the_secret(a: Session, b: Session, number: Int) {
   claim if a.game.outcome() != :out_of_sheets { a.judge_proof() == b.judge_proof() }
   claim a.farewell() == b.farewell()
 }
+
+// Studying a proof tells only what the parrot and that proof do. The two games may differ in their
+// jobs, their hidden ink, their other proofs and all of their moves.
+pub proof fn studies_use_only_two_pictures(
+  a: Session,
+  b: Session,
+  number: Int,
+  ink: Ink,
+  turns: QuarterTurns,
+) {
+  require 0 <= number < a.game.pulled.size and number < b.game.pulled.size
+  require a.game.job.parrot() == b.game.job.parrot()
+  require a.game.picture(number) == b.game.picture(number)
+  require a.style == b.style
+
+  claim a.filter(ink, number, turns) == b.filter(ink, number, turns)
+  claim if a.game.sheets_left() == b.game.sheets_left() { a.wrong(number) == b.wrong(number) }
+}

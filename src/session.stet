@@ -78,6 +78,13 @@ pub fn Session.answer(edit self, line: Str) -> Reply {
     }
   }
 
+  // Studying a proof is free, whether or not there is such a proof.
+  claim every command: Command {
+    if asks_for(line, command) and command is :wrong(_) | :filter(_, _, _) {
+      identical(self, old self) and not result.is_last
+    }
+  }
+
   // A line that isn't a command changes nothing, and no line changes the job or the stock.
   claim if is_mistake(line) {
     identical(self, old self) and not result.is_last and not announces_win(result)
@@ -106,7 +113,7 @@ fn Session.obey(edit self, command: Command) -> Reply {
   // Only `proof` costs a sheet, and a command that's refused changes nothing.
   claim @game.sheets_left()
     == (old @game).sheets_left() - if succeeds and command == :proof { 1 } else { 0 }
-  claim if fails { identical(self, old self) }
+  claim if fails or command is :wrong(_) | :filter(_, _, _) { identical(self, old self) }
 
   claim moves_as_told(command, (old @game).settings, @game.settings)
   claim spends_as_told(command, old @game, @game)
@@ -153,6 +160,11 @@ fn Session.look(self, number: Int) -> Text {
 }
 
 fn Session.wrong(self, number: Int) -> Text {
+  claim if 0 <= number < @game.pulled.size {
+    printed = @game.job.proof_with(@game.pulled[number])
+    result.starts_with(view.wrong_cells(@game.job.parrot(), printed, "PROOF {number}", @style))
+  }
+
   claim not is_praise(result)
 
   if not @game.has_proof(number) { return @explain_missing(number) }
@@ -167,6 +179,11 @@ fn Session.wrong(self, number: Int) -> Text {
 }
 
 fn Session.filter(self, ink: Ink, number: Int, turns: QuarterTurns) -> Text {
+  claim if 0 <= number < @game.pulled.size {
+    printed = @game.job.proof_with(@game.pulled[number])
+    result == view.filter(ink, turns, @game.job.parrot(), printed, "PROOF {number}", @style)
+  }
+
   claim not is_praise(result)
 
   if not @game.has_proof(number) { return @explain_missing(number) }

@@ -1,6 +1,6 @@
 // Ways to study a proof. They're given pictures and never a job, so they can't tell its secrets.
 import ./inks { Ink, Shade, alone, must_be, must_differ, plainly_differ, reveals }
-import ./press { Picture, area }
+import ./press { Layout, Picture, Plates, area, lays_ink, print }
 
 // What's drawn in one cell.
 pub type Mark = letter(Shade) | unknown | blank
@@ -41,8 +41,28 @@ fn mark_for(shade: Shade, ink: Ink) -> Mark {
   :letter(if is_there { alone(ink) } else { :paper })
 }
 
+// The plate did print where a filter shows its ink, and didn't where it shows bare paper.
+pub proof fn a_filter_never_misleads(plates: Plates, layout: Layout, ink: Ink, cell: Int) {
+  require 0 <= cell < area
+
+  spec mark = one_ink(print(plates, layout), ink)[cell]
+  claim mark == :unknown
+    or mark == :letter(if lays_ink(plates, layout, ink, cell) { alone(ink) } else { :paper })
+}
+
+// One filter has the ink here, and the other has bare paper.
+spec fn are_opposite(ink: Ink, one: Mark, other: Mark) -> Bool {
+  (one == :letter(alone(ink)) and other == :letter(:paper))
+    or (one == :letter(:paper) and other == :letter(alone(ink)))
+}
+
 pub fn count_plain_differences(ink: Ink, a: Picture, b: Picture) -> Int {
   claim result == range_list(0, area).count(cell => must_differ(ink, a[cell], b[cell]))
+
+  // The player would get the same count from the two filters.
+  claim result == range_list(0, area).count(cell => {
+    are_opposite(ink, mark_for(a[cell], ink), mark_for(b[cell], ink))
+  })
 
   var count = 0
   for cell in 0..area {
