@@ -1,5 +1,6 @@
 // These tests run the real main on a simulated machine.
 import server/scenarios { becomes_true, run_command, start_command }
+import ./inks { Ink }
 import ./model { Ending, Step }
 
 const job_7_answer = "red right 2 down 2\nyellow down 2\nblue up\nblack left 2 up 2 cw 2\n"
@@ -78,6 +79,17 @@ test "a game can be won on each of its sheets, and not after the last" with scen
   misses = List.filled(each(0..=6), Step.move_and_proof(:black, :left))
   steps = misses + [:line_up, :settings, :look(none), :look(1), :wrong(none), :proof, :settings]
   check_against_model(7, each(Level.all), steps, :give_up)
+}
+
+test "each ink can be studied at each turn, on any proof" with scenarios {
+  var steps: List<Step> = [:move(:black, :right, 9), :proof, :move(:red, :cw, 1)]
+  for ink in Ink.all {
+    for count in 1..=4 {
+      steps.extend([:filter(ink, 0, :cw(count)), :filter(ink, none, :ccw(count))])
+    }
+  }
+
+  check_against_model(12, :master, steps + [:wrong(0), :wrong(1), :wrong(2)], :quit)
 }
 
 // These are the owner's own examples, so they mustn't be remade from the program's output.
@@ -213,7 +225,7 @@ test "a bad option exits with 2" with scenarios {
 
 fn shown_on_terminal(arguments: Str) -> Text {
   process = start_command("TERM=xterm-256color {arguments}", has_terminal: true)
-  process.type_text("quit\r")
+  process.type_text("wrong\rfilter yellow cw\rquit\r")
   expect process.wait_for_exit(1s) == 0
   process.stdout()
 }

@@ -18,6 +18,13 @@ done
 grep -q '^  red    up 1$' out
 yes 'blue cw' | head -n 200000 | "$PROGRAM" > out
 test "$(grep -c '^  blue   untouched$' out)" = 50000
+{ printf 'filter red'; yes ' cw' | head -n 1000000 | tr -d '\n'; echo; } > long
+"$PROGRAM" < long > out
+grep -q '^Say an ink' out
+yes 'wrong
+filter red cw' | head -n 2000 | "$PROGRAM" --job 7 > out
+test "$(grep -c '^126 cells are wrong. You have 5 sheets left.$' out)" = 1001
+test "$(grep -c '^If the shapes match' out)" = 1000
 
 # Input that can't be read, such as a folder, exits with 2 and says so.
 code=0
