@@ -29,6 +29,8 @@ Type one command on each line. You don't see what your moves did until you pull 
 | `blue cw`, `blue ccw`, `blue cw 2` | Turns a plate by quarters, on its own middle. |
 | `proof` | Prints the plates as they stand. |
 | `look`, `look 0` | Shows the latest proof again, or an earlier one. |
+| `wrong`, `wrong 0` | Shows only the wrong cells of a proof, and counts the cells where each ink plainly differs. |
+| `filter red`, `filter red 0 cw` | Shows only one ink of a proof, and can turn the parrot to compare with it. |
 | `settings`, `reset`, `reset red` | Lists your moves, or takes them back. |
 | `table`, `help`, `give up`, `quit` | Giving up shows the answer, and quitting doesn't. |
 
@@ -38,9 +40,24 @@ Type one command on each line. You don't see what your moves did until you pull 
 | journeyman (the default) | 2 | 1 | 5 |
 | master | 3 | 3 | 3 |
 
-Start with black, since nothing hides it. Then follow one ink at a time: red is in every `r`, `O` and `P`. If a plate is in your way, a sheet may be well spent with it slid off the page. This solves job 7:
+Start with black, since nothing hides it. Then follow one ink at a time, with `filter`. If a plate is in your way, a sheet may be well spent with it slid off the page. This solves job 7:
 
     printf 'red right 2 down 2\nyellow down 2\nblue up\nblack left 2 up 2 cw 2\nproof\n' | tmp/main --job 7
+
+### Finding a turned plate
+`filter` (or `f`) and `wrong` (or `w`) are free. A filter shows an ink's letter where the ink must be, `.` where it can't be, and `?` where black or purple could be hiding it. A cell *plainly differs* when one picture has the ink there and the other has `.`.
+
+Start `tmp/main --job 12 --level master`, and type `filter black`. The parrot's perch lies flat, but the proof's stands on end, so black has turned. Try `cw`, `cw 2` and `ccw` until the two shapes face the same way. `filter black cw` does it, and begins like this:
+
+       THE PARROT, TURNED cw                   PROOF 0
+       8 7 6 5 4 3 2 1 0 1 2 3 4 5 6 7 8       8 7 6 5 4 3 2 1 0 1 2 3 4 5 6 7 8
+    8  . . . . . . . . . . . . . . . . .    8  . . . . . . K . . . . . . K K K .
+    7  . . . . . . . . . . . . . . . . .    7  . . . . . . K . . . . . . . K K .
+    6  . . . . K . . . . . . K K K . . .    6  . . . . . . K . . . . . . . K K .
+    5  . . . . K . . . . . . . K K . . .    5  . . . . . . K . . . . . . . . . .
+    4  . . . . K . . . . . . . K K . . .    4  . . . . . . K K . . . . . . . K .
+
+Go by the shapes and not by the count, which stays high while the plate is also slid. Black was turned `cw`, so `ccw` undoes that. The proof's shape is also 2 cells to the right of the parrot's and 2 above it, so type `black ccw left 2 down 2`. After your next `proof`, `wrong` says `black 0`.
 
 ## What's proved
 The proofs cover calls that finish. That the game doesn't crash or hang is only tested.
@@ -63,9 +80,17 @@ The proofs cover calls that finish. That the game doesn't crash or hang is only 
 - The reply is the last exactly when you win, miss with your last sheet, give up or quit.
 - `settings`, `reset` and an accepted move list your own settings, and `proof` and `look` show the proof that you asked for. Writing those out as text is only tested.
 
+**Studying a proof**
+- `filter` and `wrong` cost no sheet, move no plate and never end the game. They use the proof that you asked for.
+- A filter marks a cell as having the ink, or as not having it, exactly when the mixing table leaves no doubt. The plate did print on each cell that's marked with its ink, and didn't on each that's marked bare.
+- A turned parrot is what the plates would print if they were all turned that way.
+- `wrong` blanks just the cells that match, and cells that plainly differ are counted exactly.
+- Putting these on the screen is only tested. That includes which picture goes on which side and is turned, the letters and tints, and the lines around them.
+
 **The secret**
 - Nowhere in the program is a job asked for its answer until you give up or lose, or for a print of settings that you haven't proofed.
 - Until then, the opening and the reply to each accepted command depend on nothing about the job but its number, its level, its bird's name and the pictures that you've been shown. It's only tested that refusals give nothing away, and that no code gets around this by making the job again from its number.
+- What `filter` and `wrong` show of a proof depends on nothing in the game but that proof's picture and number, the parrot's picture, whether color is on and, for `wrong`, how many sheets you have left.
 
 **The main loop**
 - It starts one game, with the job and level in its options. It answers each line that it reads, prints each reply, and goes on until the last reply, until the input ends or can't be read, or until a write fails. It takes no line after a failed write. Reading the options, carrying the game from one line to the next, the exit codes, and the rest of what's printed and in what order are only tested.

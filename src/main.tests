@@ -167,6 +167,13 @@ test "a game that's studied along the way can be won on its last sheet" with sce
   check_replies("--job 12 --level master", lines, whole_game_replies)
 }
 
+test "README.md's way to find a turned plate works" with scenarios {
+  with_game(() => {
+    output = played("--job 12 --level master", "black ccw left 2 down 2\nproof\nwrong\n")
+    expect output.contains(", black 0.\n")
+  })
+}
+
 // These are README.md's numbers, written out so that they don't come from the code.
 table Promise | slips: Str                                  | sheets: Int {
   apprentice  | "1 cell each way, and none has turned"      | 6
