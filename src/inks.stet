@@ -7,7 +7,7 @@ pub table Ink | key: Str {
   black       | "k"
 }
 
-// The inks that lie on one cell.
+// A set of inks, such as those that lie on one cell.
 pub data Inks { red: Bool = false, yellow: Bool = false, blue: Bool = false, black: Bool = false }
 
 pub fn Inks.has(self, ink: Ink) -> Bool {

@@ -1,7 +1,7 @@
 // A job is a parrot whose plates have slipped in secret. This module generates them.
 import random
 import ./birds
-import ./inks { Ink, must_differ, plainly_differ }
+import ./inks { Ink, Inks, must_differ, plainly_differ }
 import ./press { Layout, Picture, Plates, Position, area, artwork, print, side }
 
 // The farthest that a plate slips along each edge of the sheet, at any level.
@@ -21,15 +21,19 @@ pub type Job { title: Text, plates: Plates, slips: Layout }
   claim is_within(@slips, max_slip)
   claim print(@plates, @slips) != artwork(@plates)
 
-  // Putting any one plate right would change the first proof.
+  // Putting any one slipped plate right would change the first proof.
   claim every plate: Ink {
-    print(@plates, @slips) != print(@plates, @slips.replacing(plate, Position {}))
+    if has_slipped(@slips, plate) {
+      print(@plates, @slips) != print(@plates, @slips.replacing(plate, Position {}))
+    }
   }
 
-  // The player can see that each plate has slipped, from the parrot and the first proof alone.
+  // The player can see just which plates have slipped, from the parrot and the first proof alone.
   claim every plate: Ink {
-    is_seen_to_slip(plate, artwork(@plates), print(@plates, @slips))
+    is_seen_to_slip(plate, artwork(@plates), print(@plates, @slips)) == has_slipped(@slips, plate)
   }
+
+spec fn has_slipped(slips: Layout, plate: Ink) -> Bool { slips.of(plate) != Position {} }
 
 spec fn is_seen_to_slip(plate: Ink, parrot: Picture, proof: Picture) -> Bool {
   any cell in 0..area { must_differ(plate, parrot[cell], proof[cell]) }
@@ -59,6 +63,10 @@ pub fn Job.of(title: Str, plates: Plates, slips: Layout) -> Job? {
     job.title == title and job.plates == plates and job.slips == slips
   }
 
+  claim if result is not none {
+    every plate: Ink { has_slipped(slips, plate) }
+  }
+
   if not is_within(slips, max_slip) { return none }
 
   parrot = artwork(plates)
@@ -66,6 +74,24 @@ pub fn Job.of(title: Str, plates: Plates, slips: Layout) -> Job? {
   if not Ink.all.all(plate => has_trace(plate, parrot, first_proof)) { return none }
 
   Job { title, plates, slips }
+}
+
+// Lines up the steady plates, and leaves the others as they slipped. Returns none if that would
+// leave nothing to put right, or hide a slip: red or blue can cover yellow's only trace in purple.
+pub fn Job.steadied(self, steady: Inks) -> Job? {
+  var slips = @slips
+  for plate in Ink.all {
+    if steady.has(plate) { slips = slips.replacing(plate, Position {}) }
+  }
+
+  slipped = Ink.all.filter(plate => slips.of(plate) != Position {})
+  if slipped.is_empty() { return none }
+
+  parrot = artwork(@plates)
+  first_proof = print(@plates, slips)
+  if not slipped.all(plate => has_trace(plate, parrot, first_proof)) { return none }
+
+  Job { ..self, slips }
 }
 
 // A trace is a cell that plainly has the plate's ink in one picture, and plainly not in the other.
@@ -95,6 +121,7 @@ pub fn Job.proof_with(self, settings: Layout) -> Picture {
 pub proof fn first_proof_is_a_misprint(job: Job) { claim job.proof_with(Layout {}) != job.parrot() }
 
 pub proof fn every_slip_leaves_a_trace(job: Job, plate: Ink) {
+  require has_slipped(job.slips, plate)
   claim job.proof_with(Layout {}.replacing(plate, job.remedy().of(plate)))
     != job.proof_with(Layout {})
 }
@@ -115,6 +142,7 @@ pub fn Job.remedy(self) -> Layout {
 // The same number and level always give the same job.
 pub fn generate(number: u64, level: Level) -> Job {
   claim suits(result.slips, level)
+  claim every plate: Ink { has_slipped(result.slips, plate) }
 
   // The level has no say in the bird.
   claim result.plates == bird_for(number).plates()

@@ -1,4 +1,3 @@
-import ./inks { Inks }
 import ./samples { four_dots, plates_with }
 
 const up = Position { down: -1 }
@@ -103,4 +102,45 @@ test "each plate slips in every way that its level allows" {
 
     expect Set.of(slips.map(slip => slip.turns)).size == turns
   }
+}
+
+test "steady plates are lined up, and the rest of the job is left alone" (
+  number: u64,
+  level: Level,
+) {
+  job = generate(number, level)
+  expect job.steadied(Inks {}) == job
+
+  // Black hides nothing new once it's lined up, so this is never refused.
+  steadied = job.steadied(Inks { black: true }) else panic("refused")
+  expect steadied.slips == Layout { ..job.slips, black: Position {} }
+  expect steadied.name() == job.name() and steadied.parrot() == job.parrot()
+}
+
+test "any three plates can be steady, but not all four" {
+  job = generate(7, each(Level.all))
+  all_four = Inks { red: true, yellow: true, blue: true, black: true }
+  (steady, loose) = each(
+    (Inks { ..all_four, red: false }, Ink.red),
+    (Inks { ..all_four, yellow: false }, Ink.yellow),
+    (Inks { ..all_four, blue: false }, Ink.blue),
+    (Inks { ..all_four, black: false }, Ink.black),
+  )
+
+  expect job.steadied(steady)?.slips == Layout {}.replacing(loose, job.slips.of(loose))
+  expect job.steadied(all_four) is none
+}
+
+// These are the only such jobs below a million, at any level.
+test "a steady plate mustn't hide yellow's slip" {
+  (number, steady) = each(
+    (u64(209538), Inks { red: true }),
+    (u64(470871), Inks { red: true }),
+    (u64(531242), Inks { blue: true }),
+  )
+
+  job = generate(number, :journeyman)
+  expect job.steadied(steady) is none
+  expect job.steadied(Inks { ..steady, yellow: true }) is not none
+  expect job.steadied(Inks { red: true, blue: true }) is not none
 }
