@@ -10,6 +10,15 @@ pub table Ink | key: Str {
 // A set of inks, such as those that lie on one cell.
 pub data Inks { red: Bool = false, yellow: Bool = false, blue: Bool = false, black: Bool = false }
 
+pub fn Inks.of(inks: [Ink]) -> Inks {
+  Inks {
+    red: inks.has(:red),
+    yellow: inks.has(:yellow),
+    blue: inks.has(:blue),
+    black: inks.has(:black),
+  }
+}
+
 pub fn Inks.has(self, ink: Ink) -> Bool {
   match ink {
     :red => @red

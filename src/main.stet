@@ -2,8 +2,9 @@
 import cli
 import io
 import terminal
+import ./inks { Ink, Inks }
 import ./jobs { Level }
-import ./session { Session }
+import ./session { Session, UnfairJob }
 import ./view { Style }
 
 // The session's claims say when it may use a job's secrets, and nothing else may use them at all.
@@ -17,10 +18,13 @@ const fresh_jobs = 1_000_000
 data Options {
   level: Level = :journeyman,  // how badly the plates have slipped
   job: u64?,                   // the number of a job to play, in place of a random one
+  steady: List<Ink>,           // a plate that starts lined up, three at most
   plain: Bool,                 // print letters with no color
-}
+} where not Ink.all.all(plate => steady.has(plate)), "--steady has to leave a plate to line up"
 
-Options is cli.Cli { level as "-l --level", job as "-j --job NUMBER" }
+Options is cli.Cli {
+  level as "-l --level", job as "-j --job NUMBER", steady as "--steady PLATE"
+}
 
 fn choose_style(options: Options) -> Style {
   has_colors = terminal.palette(:output) is :ansi256 | :true_color
@@ -41,8 +45,10 @@ fn say(text: Str) {
 fn play(options: Options) {
   // There's one game, and it's the one that was asked for.
   claim Session.new.calls.size == 1
-  claim before Session.new(number, level, _) {
-    level == options.level and (options.job is none or options.job == number)
+  claim before Session.new(number, level, _, steady) {
+    level == options.level
+      and (options.job is none or options.job == number)
+      and every plate: Ink { steady.has(plate) == options.steady.has(plate) }
   }
 
   // The line that's answered is the one just read, and nothing is read after the last reply.
@@ -70,8 +76,9 @@ fn play(options: Options) {
   claim before io.Reader.read_line(_, _) { io.write_stdout never failed }
   claim if succeeds { io.write_stdout never failed }
 
+  steady = Inks.of(options.steady)
   number = options.job else u64(Random.below(fresh_jobs))
-  var session = Session(number, options.level, choose_style(options)), input = io.stdin()
+  var session = Session(number, options.level, choose_style(options), steady), input = io.stdin()
   say(session.opening())
 
   while input.read_line() is some(line) {
@@ -88,6 +95,10 @@ fn main() -> u8 {
   play(options) catch e {
     return match e {
       io.Error(unread) => io.report(2, "parrot: {unread}")
+      UnfairJob(unfair) => io.report(
+        2,
+        "parrot: --steady would hide another plate's slip in job {unfair.number}. Try another job.",
+      )
 
       // These are the runtime's own codes for a closed pipe and for other lost output.
       LostOutput(lost) if lost.cause.reason is :closed => 141

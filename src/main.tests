@@ -1,6 +1,5 @@
 // These tests run the real main on a simulated machine.
 import server/scenarios { becomes_true, run_command, start_command }
-import ./inks { Ink }
 import ./model { Ending, Step }
 
 const job_7_answer = "red right 2 down 2\nyellow down 2\nblue up\nblack left 2 up 2 cw 2\n"
@@ -56,10 +55,25 @@ test "a game that's lost or given up ends with the answer" with scenarios {
 // The part of the opening that's the same for every job.
 fn instructions() -> Text { played("--job 7", "").cut_text("\n\nJob 7").0 }
 
-fn check_against_model(number: u64, level: Level, steps: [Step], ending: Ending) {
-  expected = model.play(number, level, steps, ending)
+fn steady_options(plates: [Ink]) -> Text { plates.map(plate => " --steady {plate.name}").join("") }
+
+fn check_against_model(
+  number: u64,
+  level: Level,
+  steps: [Step],
+  ending: Ending,
+  steady: [Ink] = [],
+) {
+  arguments = "--job {number} --level {level.name}{steady_options(steady)}"
+  game = model.play(number, level, steady, steps, ending)
   with_game(() => {
-    output = played("--job {number} --level {level.name}", expected.input)
+    expected = game else {
+      refused = run_command(arguments)
+      expect not steady.is_empty() and refused.exit_code == 2 and refused.stdout == ""
+      return
+    }
+
+    output = played(arguments, expected.input)
     expect output == "{instructions()}\n\n{expected.output}"
   })
 }
@@ -73,6 +87,25 @@ test "any game prints what a plain model does" (
   ending: Ending,
 ) with scenarios {
   check_against_model(number, level, steps, ending)
+}
+
+// The plates come in any order, and some of them twice.
+type Named = List<Ink> where 1 <= it.size <= 5
+
+test "any game with steady plates prints what a plain model does" (
+  number: u64,
+  level: Level,
+  steady: Named,
+  steps: Steps,
+  ending: Ending,
+) with scenarios {
+  check_against_model(number, level, steps, ending, steady)
+}
+
+test "a steady plate can be moved and reset, and the game is still won" with scenarios {
+  plate = each(Ink.all)
+  steps: List<Step> = [:move_and_proof(plate, :cw), :reset(plate), :proof, :line_up, :proof]
+  check_against_model(12, each(Level.all), steps, :give_up, [plate])
 }
 
 test "a game can be won on each of its sheets, and not after the last" with scenarios {
@@ -227,6 +260,43 @@ test "bytes that aren't text are only a mistake" with scenarios {
 test "a bad option exits with 2" with scenarios {
   with_game(() => {
     expect run_command(each("--level wizard", "--job -1", "--job x")).exit_code == 2
+  })
+}
+
+fn refusal(arguments: Str) -> Text {
+  result = run_command(arguments, input: "give up\n")
+  expect result.exit_code == 2 and result.stdout == ""
+  result.stderr
+}
+
+test "--steady takes only a plate's whole name" with scenarios {
+  with_game(() => {
+    expect refusal("--job 7 --steady {each("green", "r", "Red", "red,blue")}")
+      == "parrot: --steady has to be one of red, yellow, blue, black (see --help)\n"
+  })
+}
+
+test "a game that would open on the parrot is refused" with scenarios {
+  with_game(() => {
+    expect refusal(each("--job 7", "--level master") + steady_options(Ink.all))
+      == "parrot: --steady has to leave a plate to line up (see --help)\n"
+  })
+}
+
+test "a game that would hide a slip is refused, without naming the plate" with scenarios {
+  with_game(() => {
+    expect refusal("--job 209538 --steady red")
+      == "parrot: --steady would hide another plate's slip in job 209538. Try another job.\n"
+  })
+}
+
+test "such a job is refused only with the plates that hide the slip" with scenarios {
+  check_against_model(each(209538, 531242), :journeyman, [], :give_up, [each(Ink.all)])
+}
+
+test "--help describes --steady" with scenarios {
+  with_game(() => {
+    expect played("--help", "").contains("--steady PLATE    a plate that starts lined up")
   })
 }
 

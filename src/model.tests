@@ -45,11 +45,21 @@ pub type Model {
   is_over: Bool = false,
 }
 
-pub fn play(number: u64, level: Level, steps: [Step], ending: Ending) -> Model {
+// Returns none if the game isn't allowed to start.
+pub fn play(number: u64, level: Level, steady: [Ink], steps: [Step], ending: Ending) -> Model? {
   var rng = random.new(number), answer = untouched
   remedy = jobs.generate(number, level).remedy()
   for at, fix in [remedy.red, remedy.yellow, remedy.blue, remedy.black] {
     answer[at] = Spot { right: fix.right, down: fix.down, turns: fix.turns }
+  }
+
+  var lined_up = List<Text>(), options = "--job {number} --level {level.name}"
+  for at, plate in [Ink.red, Ink.yellow, Ink.blue, Ink.black] {
+    if not steady.has(plate) { continue }
+
+    answer[at] = Spot {}
+    lined_up.push(plate.name)
+    options.add(" --steady {plate.name}")
   }
 
   bird = birds.choose(edit rng)
@@ -61,8 +71,10 @@ pub fn play(number: u64, level: Level, steps: [Step], ending: Ending) -> Model {
       :journeyman => 5
       :master => 3
     },
-    farewell: "To try this job again, start with --job {number} --level {level.name}",
+    farewell: "To try this job again, start with {options}",
   }
+
+  if not model.shows_every_slip() { return none }
 
   slips = match level {
     :apprentice => "1 cell each way, and none has"
@@ -70,8 +82,20 @@ pub fn play(number: u64, level: Level, steps: [Step], ending: Ending) -> Model {
     :master => "3 cells each way, and 3 have also"
   }
 
+  other_slips = match level {
+    :apprentice => "1 cell each way, and none has"
+    :journeyman => "2 cells each way, and may have"
+    :master => "3 cells each way, and may have"
+  }
+
   model.say("Job {number} ({level.name}): the {bird.plumage.title}.")
-  model.say("Each plate has slipped up to {slips} turned.\n")
+  if steady.is_empty() {
+    model.say("Each plate has slipped up to {slips} turned.\n")
+  } else {
+    model.say("Already lined up: {lined_up.join(", ")}.")
+    model.say("Each other plate has slipped up to {other_slips} turned.\n")
+  }
+
   model.say(model.sheet(0))
   for step in steps { model.take_step(step) }
   match ending {
@@ -85,6 +109,15 @@ pub fn play(number: u64, level: Level, steps: [Step], ending: Ending) -> Model {
 
   model.say(model.farewell)
   model
+}
+
+// This is rule 3 of NOTES.md.
+fn Model.shows_every_slip(self) -> Bool {
+  parrot = @parrot()
+  proof = @letters(untouched)
+  proof != parrot and Ink.all.all(ink => {
+    @answer[Int(ink)] == Spot {} or differing(only(ink, parrot), only(ink, proof)) > 0
+  })
 }
 
 // Lines are still typed once the game is over, and get no reply.

@@ -116,6 +116,7 @@ spec fn is_same_job(earlier: Session, later: Session) -> Bool {
 spec fn look_alike(a: Session, b: Session) -> Bool {
   a.number == b.number
     and a.level == b.level
+    and a.steady == b.steady
     and a.style == b.style
     and a.game.stock == b.game.stock
     and a.game.settings == b.game.settings

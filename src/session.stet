@@ -4,12 +4,15 @@ part promises
 import printf
 import ./commands { Command, Mistake, asks_for, max_count, moves_for }
 import ./game { Game, Refusal }
-import ./inks { Ink }
+import ./inks { Ink, Inks }
 import ./jobs { Level, travel }
 import ./press { Layout, Picture, Position, QuarterTurns, count_differences }
 import ./view { Style }
 
-pub type Session { game: Game, number: u64, level: Level, style: Style }
+pub type Session { game: Game, number: u64, level: Level, steady: Inks, style: Style }
+
+// The job can't be played with these plates steady, since it would show no slip or would hide one.
+pub type UnfairJob { pub readonly number: u64 }
 
 // `text` is none if there's nothing to say.
 pub data Reply { text: Text?, is_last: Bool = false }
@@ -32,13 +35,24 @@ const help = """
 
 const lament = "That was the last sheet. The parrot looks at you, more or less."
 
-pub fn Session.new(number: u64, level: Level, style: Style = :plain) -> Session {
-  claim result.game.job == jobs.generate(number, level)
-  claim result.game.stock == level.sheets and result.game.sheets_left() == level.sheets
-  claim result.game.settings == Layout {} and result.game.pulled == [Layout {}]
-  claim result.game.outcome() == :playing
+pub fn Session.new(
+  number: u64,
+  level: Level,
+  style: Style = :plain,
+  steady: Inks = Inks {},
+) -> Session {
+  claim succeeds == (jobs.generate(number, level).steadied(steady) is not none)
+  claim if succeeds {
+    jobs.generate(number, level).steadied(steady) == result.game.job
+      and result.game.stock == level.sheets
+      and result.game.sheets_left() == level.sheets
+      and result.game.settings == Layout {}
+      and result.game.pulled == [Layout {}]
+      and result.game.outcome() == :playing
+  }
 
-  Session { game: Game(jobs.generate(number, level), level.sheets), number, level, style }
+  job = jobs.generate(number, level).steadied(steady) else fail UnfairJob { number }
+  Session { game: Game(job, level.sheets), number, level, steady, style }
 }
 
 pub fn Session.opening(self) -> Text {
@@ -46,13 +60,6 @@ pub fn Session.opening(self) -> Text {
   claim jobs.Job.remedy never called
   claim before jobs.Job.proof_with(_, settings) { settings == @game.pulled[0] }
 
-  turned = match @level.turned_plates {
-    0 => "none has"
-    1 => "one has also"
-    else => "{@level.turned_plates} have also"
-  }
-
-  slip = @level.farthest_slip.with_noun("cell", "cells")
   """
     THE MISPRINTED PARROT
 
@@ -61,10 +68,26 @@ pub fn Session.opening(self) -> Text {
     {help}
 
     Job {@number} ({@level.name}): the {@game.job.name()}.
-    Each plate has slipped up to {slip} each way, and {turned} turned.
+    {describe_slips(@level, @steady)}
 
     {@show_proof(0)}
     """
+}
+
+fn describe_slips(level: Level, steady: Inks) -> Text {
+  // The steady plates may be among those that would have turned, so a count would give that away.
+  turned = match level.turned_plates {
+    0 => "none has"
+    _ if steady != Inks {} => "may have"
+    1 => "one has also"
+    else => "{level.turned_plates} have also"
+  }
+
+  distance = level.farthest_slip.with_noun("cell", "cells")
+  slips = "has slipped up to {distance} each way, and {turned} turned."
+  if steady == Inks {} { return "Each plate {slips}" }
+
+  "Already lined up: {steady.list().map(plate => plate.name).join(", ")}.\nEach other plate {slips}"
 }
 
 pub fn Session.answer(edit self, line: Str) -> Reply {
@@ -245,7 +268,9 @@ fn Session.reveal_answer(self) -> Text {
 pub fn Session.farewell(self) -> Text {
   claim not is_praise(result)
 
-  "To try this job again, start with --job {@number} --level {@level.name}"
+  var text = "To try this job again, start with --job {@number} --level {@level.name}"
+  for plate in @steady.list() { text.add(" --steady {plate.name}") }
+  text
 }
 
 fn list_settings(settings: Layout) -> Text {

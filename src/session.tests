@@ -50,7 +50,9 @@ test "looking around costs nothing, and shows nothing of moves that haven't been
 }
 
 test "the opening fits in 80 columns" {
-  expect Session(u64.max_value(), each(Level.all)).opening().lines().all(line => line.size <= 80)
+  steady = each(Inks {}, Inks { yellow: true, blue: true, black: true })
+  session = Session(u64.max_value(), each(Level.all), steady: steady)
+  expect session.opening().lines().all(line => line.size <= 80)
 }
 
 test "settings lists the player's own moves, whether or not they've been proofed" {
