@@ -31,6 +31,16 @@ fn choose_style(options: Options) -> Style {
   if has_colors and not options.plain { :colored } else { :plain }
 }
 
+// The player didn't ask for any one job, so one that would be refused is passed over.
+fn fresh_number(level: Level, steady: Inks) -> u64 {
+  require steady.list().size < Ink.all.size
+
+  loop {
+    number = u64(Random.below(fresh_jobs))
+    if jobs.generate(number, level).steadied(steady) is not none { return number }
+  }
+}
+
 type LostOutput { cause: io.Error }
 
 // Console.print wouldn't report a failure, and the game would go on unseen.
@@ -77,7 +87,7 @@ fn play(options: Options) {
   claim if succeeds { io.write_stdout never failed }
 
   steady = Inks.of(options.steady)
-  number = options.job else u64(Random.below(fresh_jobs))
+  number = options.job else fresh_number(options.level, steady)
   var session = Session(number, options.level, choose_style(options), steady), input = io.stdin()
   say(session.opening())
 

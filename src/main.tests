@@ -234,6 +234,25 @@ test "a random job can be played again by its number" with scenarios {
   })
 }
 
+test "a random job with steady plates can be played again by its options" (
+  level: Level,
+  named: Named,
+  loose: Ink,
+) with scenarios {
+  steady = named.filter(plate => plate != loose)
+  with_game(() => {
+    first = played("--level {level.name}{steady_options(steady)}", "give up\n")
+    arguments = first.cut_text("start with ").1 else panic("no way to replay")
+    expect played(arguments.trim(), "give up\n") == first
+  })
+}
+
+test "a random job that would hide a slip is passed over" {
+  for number in [209538, 470871, 7, 209538] { Random.below.answer_next(number) }
+  expect fresh_number(:journeyman, Inks { red: true }) == 7
+  expect fresh_number(:journeyman, Inks {}) == 209538
+}
+
 test "a game with no job number gets a fresh one" with scenarios {
   with_game(() => {
     expect Set.of(List.filled_by(3, _ => played("", ""))).size > 1
