@@ -200,6 +200,45 @@ test "a game that's studied along the way can be won on its last sheet" with sce
   check_replies("--job 12 --level master", lines, whole_game_replies)
 }
 
+// These are the owner's examples too. Each starts at the line that names the job.
+const steady_twice_game: [u8] = embed "replies/steady_twice.txt"
+const steady_answer_game: [u8] = embed "replies/steady_answer.txt"
+const three_steady_game: [u8] = embed "replies/three_steady.txt"
+const steady_moved_game: [u8] = embed "replies/steady_moved.txt"
+const none_steady_game: [u8] = embed "replies/none_steady.txt"
+
+fn check_game(arguments: Str, input: Str, game: [u8]) {
+  with_game(() => {
+    expect played(arguments, input) == "{instructions()}\n\n{game.utf8_lossy()}"
+  })
+}
+
+test "steady plates are listed once each, in the usual order" with scenarios {
+  check_game(
+    "--job 7 --steady black --steady red --steady black",
+    "wrong\nquit\n",
+    steady_twice_game,
+  )
+}
+
+test "the answer leaves a steady plate untouched, and is otherwise the same" with scenarios {
+  check_game("--steady yellow --job 12 --level master", "settings\ngive up\n", steady_answer_game)
+}
+
+test "a game with no steady plate is as it always was" with scenarios {
+  check_game("--job 12 --level master", "give up\n", none_steady_game)
+}
+
+test "with three plates steady, lining up the fourth wins" with scenarios {
+  arguments = "--job 7 --steady red --steady yellow --steady blue"
+  check_game(arguments, "black left 2 up 2 cw 2\nproof\n", three_steady_game)
+}
+
+test "a steady plate can be slid out of the way and put back" with scenarios {
+  input = "black left 20\nproof\nreset black\nproof\nred left down\nyellow right\nproof\n"
+  check_game("--job 7 --level apprentice --steady blue --steady black", input, steady_moved_game)
+}
+
 test "README.md's way to find a turned plate works" with scenarios {
   with_game(() => {
     output = played("--job 12 --level master", "black ccw left 2 down 2\nproof\nwrong\n")
