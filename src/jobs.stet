@@ -39,6 +39,15 @@ spec fn is_seen_to_slip(plate: Ink, parrot: Picture, proof: Picture) -> Bool {
   any cell in 0..area { must_differ(plate, parrot[cell], proof[cell]) }
 }
 
+proof fn a_trace_comes_from_a_slip(plates: Plates, slips: Layout, plate: Ink) {
+  require is_within(slips, max_slip)
+
+  claim if is_seen_to_slip(plate, artwork(plates), print(plates, slips)) {
+    has_slipped(slips, plate)
+      and print(plates, slips) != print(plates, slips.replacing(plate, Position {}))
+  }
+}
+
 pub fn is_within(layout: Layout, limit: Size) -> Bool {
   claim result == every plate: Ink {
     -limit <= layout.of(plate).right <= limit and -limit <= layout.of(plate).down <= limit
@@ -79,11 +88,27 @@ pub fn Job.of(title: Str, plates: Plates, slips: Layout) -> Job? {
 // Lines up the steady plates, and leaves the others as they slipped. Returns none if that would
 // leave nothing to put right, or hide a slip: red or blue can cover yellow's only trace in purple.
 pub fn Job.steadied(self, steady: Inks) -> Job? {
+  spec wanted = with_steady(@slips, steady)
+  claim if result is some(job) {
+    job.title == @title and job.plates == @plates and job.slips == wanted
+  }
+
+  claim if steady == Inks {} { result == self }
+
+  // Nothing else is rejected.
+  claim if result is none {
+    wanted == Layout {} or any plate: Ink {
+      has_slipped(wanted, plate)
+        and not is_seen_to_slip(plate, artwork(@plates), print(@plates, wanted))
+    }
+  }
+
   var slips = @slips
   for plate in Ink.all {
     if steady.has(plate) { slips = slips.replacing(plate, Position {}) }
   }
 
+  prove slips == wanted
   slipped = Ink.all.filter(plate => slips.of(plate) != Position {})
   if slipped.is_empty() { return none }
 
@@ -91,7 +116,38 @@ pub fn Job.steadied(self, steady: Inks) -> Job? {
   first_proof = print(@plates, slips)
   if not slipped.all(plate => has_trace(plate, parrot, first_proof)) { return none }
 
+  prove every plate: Ink {
+    if is_seen_to_slip(plate, parrot, first_proof) {
+      has_slipped(slips, plate)
+        and first_proof != print(@plates, slips.replacing(plate, Position {}))
+    }
+  } by {
+    a_trace_comes_from_a_slip(@plates, slips, plate)
+  }
+
+  prove is_seen_to_slip(slipped[0], parrot, first_proof)
   Job { ..self, slips }
+}
+
+spec fn with_steady(slips: Layout, steady: Inks) -> Layout {
+  Layout {
+    red: if steady.red { Position {} } else { slips.red },
+    yellow: if steady.yellow { Position {} } else { slips.yellow },
+    blue: if steady.blue { Position {} } else { slips.blue },
+    black: if steady.black { Position {} } else { slips.black },
+  }
+}
+
+// A steady plate needs no move and never looks as if it did. The others need the moves they did.
+pub proof fn only_the_other_plates_need_moving(job: Job, steady: Inks, plate: Ink) {
+  claim if job.steadied(steady) is some(easier) {
+    if steady.has(plate) {
+      easier.remedy().of(plate) == Position {}
+        and not is_seen_to_slip(plate, easier.parrot(), easier.proof_with(Layout {}))
+    } else {
+      easier.remedy().of(plate) == job.remedy().of(plate)
+    }
+  }
 }
 
 // A trace is a cell that plainly has the plate's ink in one picture, and plainly not in the other.

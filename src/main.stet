@@ -34,6 +34,7 @@ fn choose_style(options: Options) -> Style {
 // The player didn't ask for any one job, so one that would be refused is passed over.
 fn fresh_number(level: Level, steady: Inks) -> u64 {
   require steady.list().size < Ink.all.size
+  claim jobs.generate(result, level).steadied(steady) is not none
 
   loop {
     number = u64(Random.below(fresh_jobs))
@@ -60,6 +61,9 @@ fn play(options: Options) {
       and (options.job is none or options.job == number)
       and every plate: Ink { steady.has(plate) == options.steady.has(plate) }
   }
+
+  // Only a job that's asked for by its number is ever refused.
+  claim if options.job is none { never fails UnfairJob }
 
   // The line that's answered is the one just read, and nothing is read after the last reply.
   claim before Session.answer(_, typed) {

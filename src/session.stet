@@ -44,6 +44,9 @@ pub fn Session.new(
   claim succeeds == (jobs.generate(number, level).steadied(steady) is not none)
   claim if succeeds {
     jobs.generate(number, level).steadied(steady) == result.game.job
+      and result.number == number
+      and result.level == level
+      and result.steady == steady
       and result.game.stock == level.sheets
       and result.game.sheets_left() == level.sheets
       and result.game.settings == Layout {}
