@@ -4,6 +4,7 @@
 This shows that the puzzle can be worked out and needs no luck. It takes the mixing table from the
 screen, and shares no code with the program. An argument sets how many jobs to play at each level.
 """
+import itertools
 import math
 import os
 import re
@@ -71,9 +72,10 @@ def plus(slip, change):
     return slip[0] + change[0], slip[1] + change[1], (slip[2] + change[2]) % 4
 
 
-def play(job, level):
+def play(job, level, steady=()):
     """Wins the game, and returns how many layouts fitted the first proof and the sheets spent."""
     command = [os.environ["PROGRAM"], "--job", str(job), "--level", level]
+    command += [f"--steady={plate}" for plate in steady]
     with subprocess.Popen(command, stdin=subprocess.PIPE, stdout=subprocess.PIPE, text=True) as game:
         screen = read_through(game, r"sheets left")
         known = read_table(screen)
@@ -87,7 +89,10 @@ def play(job, level):
         suspects = {}
         for plate in PLATES:
             suspects[plate] = [slip for slip in slips if fits(known, plate, parrot, proof, slip)]
-            assert (0, 0, 0) not in suspects[plate], f"{level} job {job}: {plate} looks lined up"
+            looks_lined_up = (0, 0, 0) in suspects[plate]
+            assert looks_lined_up == (plate in steady), f"{command}: {plate} fits {suspects[plate]}"
+            if looks_lined_up:
+                suspects[plate] = [(0, 0, 0)]
 
         # If the first proof leaves a choice, a wrong guess has to make it clear which is right.
         choices = math.prod(len(found) for found in suspects.values())
@@ -121,6 +126,13 @@ for level in ["apprentice", "journeyman", "master"]:
     for job in range(int(sys.argv[1]) if sys.argv[1:] else 100):
         result = play(job, level)
         assert result == (1, 1) or (job >= 100 and result[1] <= 2), f"{level} job {job}: {result}"
+
+# Every choice of one, two or three steady plates.
+for level in ["apprentice", "journeyman", "master"]:
+    for size in range(1, 4):
+        for steady in itertools.combinations(PLATES, size):
+            for job in range(3):
+                assert play(job, level, steady) == (1, 1), f"{level} job {job} with {steady}"
 
 # About one job in 10,000 hides so much yellow that its first proof leaves a choice.
 assert play(14460, "apprentice") == (2, 1)

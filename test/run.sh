@@ -12,6 +12,12 @@ for level in apprentice journeyman master; do
   done
 done
 
+# A plate can be named any number of times, and the line for trying again gives the same puzzle.
+echo 'give up' | "$PROGRAM" $(yes -- '--steady black --steady red' | head -n 10000) > out
+options=$(sed -n 's/^To try this job again, start with //p' out)
+test "${options#--job * }" = '--level journeyman --steady red --steady black'
+echo 'give up' | "$PROGRAM" $options | cmp - out
+
 # A very long line, and very many lines.
 { printf red; yes ' left right' | head -n 500000 | tr -d '\n'; echo ' up'; } > long
 "$PROGRAM" < long > out
