@@ -6,6 +6,7 @@ Four plates print a parrot in red, yellow, blue and black, and all four have sli
     tmp/main                       # a random job
     tmp/main --level apprentice    # a gentler one
     tmp/main --job 7               # the same job every time
+    tmp/main --steady black        # with the black plate already lined up
 
 The letters are tinted on a terminal with 256 colors, unless you pass `--plain` or set `NO_COLOR`.
 
@@ -44,6 +45,13 @@ Start with black, since nothing hides it. Then follow one ink at a time, with `f
 
     printf 'red right 2 down 2\nyellow down 2\nblue up\nblack left 2 up 2 cw 2\nproof\n' | tmp/main --job 7
 
+### Practicing on fewer plates
+`--steady PLATE` starts `red`, `yellow`, `blue` or `black` lined up, neither slid nor turned. Give it again to steady another, in any order. The bird, the other plates' slips and your sheets are what that job and level give without it, and you can move and reset a steady plate like any other. This leaves only black to find in job 7:
+
+    tmp/main --job 7 --steady red --steady yellow --steady blue
+
+You can't steady all four, since there'd be no puzzle. A job is also refused if a steady plate would hide another's slip, which happens to three of the first million journeyman jobs. That only happens with `--job`, since a random job is drawn again.
+
 ### Finding a turned plate
 `filter` (or `f`) and `wrong` (or `w`) are free. A filter shows an ink's letter where the ink must be, `.` where it can't be, and `?` where black or purple could be hiding it. A cell *plainly differs* when one picture has the ink there and the other has `.`.
 
@@ -67,10 +75,15 @@ The proofs cover calls that finish. That the game doesn't crash or hang is only 
 - Each shade has its own letter, and wrong cells are counted exactly. Putting the letters and the count on the screen is only tested.
 
 **Jobs**
-- No job's first proof is the parrot, and putting any one plate right would change that proof. You can see each slip too: some cell plainly has that plate's ink in one of the two pictures, and plainly not in the other. The generator checks this at run time for each job, and the proof shows that no job gets around the check.
+- No job's first proof is the parrot, and putting any one slipped plate right would change that proof. You can see each slip too: some cell plainly has that plate's ink in one of the two pictures, and plainly not in the other. The generator checks this at run time for each job, and the proof shows that no job gets around the check.
 - Every job has settings within the press's travel that print the parrot.
 - A job's number picks the same bird at every level.
-- No plate slips farther than its level allows, and a game has just its level's number of turned plates and sheets. That the program's table of levels matches the one above is only tested.
+- No plate slips farther than its level allows, and a game has just its level's number of sheets. With no steady plate, all four slip, and just the level's number of them turn. That the program's table of levels matches the one above is only tested.
+
+**Steady plates**
+- A steady plate starts exactly lined up, and the answer has no move for it. The bird and the other plates' slips are just what they are without `--steady`.
+- A job is refused only if no plate would be left out of line, or if a slip couldn't be seen. It's never refused when no plate is steady. A random job is checked as it's drawn, so it's never refused either.
+- A game's job depends only on its number, its level and which plates are steady, and the game keeps those to the end. Writing them in the opening and in the line for trying again, and getting the same puzzle from that line, are only tested.
 
 **Each line that you type** (src/grammar.stet and src/promises.stet have the exact words)
 - It's read as the command, the plate and the moves that it names. A line that isn't a command changes nothing.
@@ -89,17 +102,17 @@ The proofs cover calls that finish. That the game doesn't crash or hang is only 
 
 **The secret**
 - Nowhere in the program is a job asked for its answer until you give up or lose, or for a print of settings that you haven't proofed.
-- Until then, the opening and the reply to each accepted command depend on nothing about the job but its number, its level, its bird's name and the pictures that you've been shown. It's only tested that refusals give nothing away, and that no code gets around this by making the job again from its number.
+- Until then, the opening and the reply to each accepted command depend on nothing about the job but its number, its level, its steady plates, its bird's name and the pictures that you've been shown. It's only tested that refusals give nothing away, and that no code gets around this by making the job again from its number.
 - What `filter` and `wrong` show of a proof depends on nothing in the game but that proof's picture and number, the parrot's picture, whether color is on and, for `wrong`, how many sheets you have left.
 
 **The main loop**
-- It starts one game, with the job and level in its options. It answers each line that it reads, prints each reply, and goes on until the last reply, until the input ends or can't be read, or until a write fails. It takes no line after a failed write. Reading the options, carrying the game from one line to the next, the exit codes, and the rest of what's printed and in what order are only tested.
+- It starts one game, with the job, level and steady plates in its options, unless that job is refused. It answers each line that it reads, prints each reply, and goes on until the last reply, until the input ends or can't be read, or until a write fails. It takes no line after a failed write. Reading the options, carrying the game from one line to the next, the exit codes, and the rest of what's printed and in what order are only tested.
 
 ## What's only tested
 Besides what's named above:
-- Whole games. src/model.tests is a plain second version of the game, and generated games have to print just what it does, after the instructions, which have to be the same for every job. It takes the bird and the answer from the real generator.
+- Whole games. src/model.tests is a plain second version of the game, and generated games have to print just what it does, after the instructions, which have to be the same for every job. It takes the bird and the answer from the real generator, and steadies the plates by itself.
 - The wording of the opening, the help, the mixing table and the refusals.
 - That each shade is tinted in the hue that it's named for, by xterm's palette, and that color changes no letter.
 - That every bird can be chosen, fits its plates and shows plenty of each ink.
-- That the generator finds a job, and uses all the distances and turns that its level allows.
-- That no luck is needed. test/reader.py reads only the screen, and wins 300 jobs with one sheet each. About one job in 10,000 has a first proof that fits more than one place for yellow, and the reader wins four of those with two sheets at most.
+- That the generator finds a job, with or without steady plates, and uses all the distances and turns that its level allows.
+- That no luck is needed. test/reader.py reads only the screen, and wins 300 jobs with one sheet each, and 126 more games with steady plates. About one job in 10,000 has a first proof that fits more than one place for yellow, and the reader wins four of those with two sheets at most.
