@@ -68,51 +68,56 @@ Start `tmp/main --job 12 --level master`, and type `filter black`. The parrot's 
 Go by the shapes and not by the count, which stays high while the plate is also slid. Black was turned `cw`, so `ccw` undoes that. The proof's shape is also 2 cells to the right of the parrot's and 2 above it, so type `black ccw left 2 down 2`. After your next `proof`, `wrong` says `black 0`.
 
 ## What's proved
-The proofs cover calls that finish. That the game doesn't crash or hang is only tested.
+The proofs are about what the game works out, and not about how it's put on the screen. That's only tested, as is the rest of [the list below](#whats-only-tested).
 
 **Prints**
 - Every cell of a print is the mixing table's shade for the inks that land there, once each plate is turned and slid. Black hides the rest, and the only other look-alikes are the two purples.
-- Each shade has its own letter, and wrong cells are counted exactly. Putting the letters and the count on the screen is only tested.
+- Each shade has its own letter, and wrong cells are counted exactly.
 
 **Jobs**
-- No job's first proof is the parrot, and putting any one slipped plate right would change that proof. You can see each slip too: some cell plainly has that plate's ink in one of the two pictures, and plainly not in the other. The generator checks this at run time for each job, and the proof shows that no job gets around the check.
-- Every job has settings within the press's travel that print the parrot.
+- The first proof is never the parrot, and you can see each slip on it: in some cell, that plate's ink plainly differs. Putting any one slipped plate right would change that proof. The game checks each job for a trace of every slip as it makes it, and it's proved that no job gets around the check.
+- Every job has an answer that prints the parrot, and that slides no plate more than 20 cells each way.
 - A job's number picks the same bird at every level.
-- No plate slips farther than its level allows, and a game has just its level's number of sheets. With no steady plate, all four slip, and just the level's number of them turn. That the program's table of levels matches the one above is only tested.
+- No plate slips farther than its level allows, and you get the level's number of sheets. With no steady plate, all four slip, and exactly the level's number of them turn.
 
 **Steady plates**
-- A steady plate starts exactly lined up, and the answer has no move for it. The bird and the other plates' slips are just what they are without `--steady`.
-- A job is refused only if no plate would be left out of line, or if a slip couldn't be seen. It's never refused when no plate is steady. A random job is checked as it's drawn, so it's never refused either.
-- A game's job depends only on its number, its level and which plates are steady, and the game keeps those to the end. Writing them in the opening and in the line for trying again, and getting the same puzzle from that line, are only tested.
+- A steady plate starts exactly lined up, and needs no move. The bird and the other plates' slips are just what they are without `--steady`.
+- A job that you ask for by number is refused only if your steady plates would hide a slip, or leave nothing to line up. With up to three steady plates, a random job is never refused, since it's checked as it's drawn.
+- The puzzle depends only on the job's number, the level and which plates are steady. Nothing that you type changes those.
 
 **Each line that you type** (src/grammar.stet and src/promises.stet have the exact words)
 - It's read as the command, the plate and the moves that it names. A line that isn't a command changes nothing.
 - The plate that you name is moved by the sum of your moves, or reset, and the others stay put. A slide that would end more than 20 cells out changes nothing. No other command moves a plate.
-- A proof of new settings costs one sheet, nothing else costs any, and you never get more than the stock.
-- The reply ends with "You win" and your score exactly when the line pulls a proof that matches the parrot, whatever settings made it.
-- The reply is the last exactly when you win, miss with your last sheet, give up or quit.
-- `settings`, `reset` and an accepted move list your own settings, and `proof` and `look` show the proof that you asked for. Writing those out as text is only tested.
+- A proof of new settings costs one sheet, nothing else costs any, and you never get more than your level's sheets.
+- The reply ends with "You win" and your score exactly when you pull a proof that matches the parrot, whatever settings made it.
+- A line ends the game exactly when you win, miss with your last sheet, give up or quit.
+- `settings`, `reset` and an accepted move list your own settings. `proof`, `look`, `filter` and `wrong` use the proof that you asked for.
 
 **Studying a proof**
-- `filter` and `wrong` cost no sheet, move no plate and never end the game. They use the proof that you asked for.
-- A filter marks a cell as having the ink, or as not having it, exactly when the mixing table leaves no doubt. The plate did print on each cell that's marked with its ink, and didn't on each that's marked bare.
+- `filter` and `wrong` cost no sheet, move no plate and never end the game.
+- A filter never misleads you: the plate did print where it shows the ink, and didn't where it shows bare paper. It leaves a cell in doubt only when the mixing table does.
 - A turned parrot is what the plates would print if they were all turned that way.
 - `wrong` blanks just the cells that match, and cells that plainly differ are counted exactly.
-- Putting these on the screen is only tested. That includes which picture goes on which side and is turned, the letters and tints, and the lines around them.
 
 **The secret**
-- Nowhere in the program is a job asked for its answer until you give up or lose, or for a print of settings that you haven't proofed.
-- Until then, the opening and the reply to each accepted command depend on nothing about the job but its number, its level, its steady plates, its bird's name and the pictures that you've been shown. It's only tested that refusals give nothing away, and that no code gets around this by making the job again from its number.
-- What `filter` and `wrong` show of a proof depends on nothing in the game but that proof's picture and number, the parrot's picture, whether color is on and, for `wrong`, how many sheets you have left.
+- The game doesn't look up the answer until you give up or lose, and it never makes a print of moves that you haven't proofed.
+- Until then, the opening and the replies to accepted commands use nothing about the job but its number, its level, its steady plates, its bird's name and the pictures that you've been shown.
+- `filter` and `wrong` work from just two pictures: the parrot and that proof. The only other things that they use are the proof's number, whether color is on and, for `wrong`, how many sheets you have left.
+- It's only tested that refusals give nothing away, and that no code finds the answer by making the job again from its number.
 
-**The main loop**
-- It starts one game, with the job, level and steady plates in its options, unless that job is refused. It answers each line that it reads, prints each reply, and goes on until the last reply, until the input ends or can't be read, or until a write fails. It takes no line after a failed write. Reading the options, carrying the game from one line to the next, the exit codes, and the rest of what's printed and in what order are only tested.
+**From start to finish**
+- The program starts one game, with the job, level and steady plates that it read from your options, unless that job is refused.
+- It answers each line that it reads, and prints each reply. It goes on until the game ends, the input ends or can't be read, or the output can't be written. It takes no more lines once output is lost.
 
 ## What's only tested
-Besides what's named above:
+- That the game doesn't crash or hang.
+- How things are put on the screen: the pictures, their letters and tints, which side each goes on and which is turned, the counts, your settings and the order of the lines.
+- That the moves you're shown when you give up or lose are the job's answer, and that the line for trying again gives you the same puzzle.
+- Reading the options, carrying the game from one line to the next, and the exit codes.
+- That the program's table of levels matches the one above.
 - Whole games. src/model.tests is a plain second version of the game, and generated games have to print just what it does, after the instructions, which have to be the same for every job. It takes the bird and the answer from the real generator, and steadies the plates by itself.
 - The wording of the opening, the help, the mixing table and the refusals.
 - That each shade is tinted in the hue that it's named for, by xterm's palette, and that color changes no letter.
 - That every bird can be chosen, fits its plates and shows plenty of each ink.
 - That the generator finds a job, with or without steady plates, and uses all the distances and turns that its level allows.
-- That no luck is needed. test/reader.py reads only the screen, and wins 300 jobs with one sheet each, and 126 more games with steady plates. About one job in 10,000 has a first proof that fits more than one place for yellow, and the reader wins four of those with two sheets at most.
+- That no luck is needed. test/reader.py reads only the screen, and wins 300 jobs with one sheet each, and 126 more games with steady plates. About one job in 10,000, or one in 5,000 with blue and black steady, has a first proof that fits more than one place for yellow. The reader wins four of those with two sheets at most.
