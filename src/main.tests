@@ -5,13 +5,19 @@ import ./model { Ending, Step }
 const job_7_answer = "red right 2 down 2\nyellow down 2\nblue up\nblack left 2 up 2 cw 2\n"
 const job_7_again = "To try this job again, start with --job 7 --level journeyman\n"
 
-fn with_game(scene: fn()) { scenarios.run(main, autostart: false, scene) }
+pub fn with_game(scene: fn()) { scenarios.run(main, autostart: false, scene) }
 
-fn played(arguments: Str, input: [u8]) -> Text {
+pub fn played(arguments: Str, input: [u8]) -> Text {
   result = run_command(arguments, input: input)
   expect result.exit_code == 0 and result.stderr == ""
   result.stdout
 }
+
+// Every game opens with the same instructions, which are taken from the owner's cases.
+const instructions: [u8] = embed "replies/instructions.txt"
+
+// Returns a game's whole output, given all of it from the line that names the job.
+pub fn after_instructions(rest: [u8]) -> Text { instructions.utf8_lossy() + rest.utf8_lossy() }
 
 test "a game opens with the mixing table and a free proof" with scenarios {
   with_game(() => {
@@ -52,9 +58,6 @@ test "a game that's lost or given up ends with the answer" with scenarios {
   })
 }
 
-// The part of the opening that's the same for every job.
-fn instructions() -> Text { played("--job 7", "").cut_text("\n\nJob 7").0 }
-
 fn steady_options(plates: [Ink]) -> Text { plates.map(plate => " --steady {plate.name}").join("") }
 
 fn check_against_model(
@@ -73,8 +76,7 @@ fn check_against_model(
       return
     }
 
-    output = played(arguments, expected.input)
-    expect output == "{instructions()}\n\n{expected.output}"
+    expect played(arguments, expected.input) == after_instructions(expected.output)
   })
 }
 
@@ -123,120 +125,6 @@ test "each ink can be studied at each turn, on any proof" with scenarios {
   }
 
   check_against_model(12, :master, steps + [:wrong(0), :wrong(1), :wrong(2)], :quit)
-}
-
-// These are the owner's own examples, so they mustn't be remade from the program's output.
-const filters_replies: [u8] = embed "replies/filters.txt"
-const turns_replies: [u8] = embed "replies/turns.txt"
-const unproofed_moves_replies: [u8] = embed "replies/unproofed_moves.txt"
-const earlier_proof_replies: [u8] = embed "replies/earlier_proof.txt"
-const refusals_replies: [u8] = embed "replies/refusals.txt"
-const whole_game_replies: [u8] = embed "replies/whole_game.txt"
-
-fn check_replies(arguments: Str, lines: [Str], replies: [u8]) {
-  with_game(() => {
-    opening = played(arguments, "").cut_text("To try this job again").0
-    expect played(arguments, lines.join("\n")) == opening + replies.utf8_lossy()
-  })
-}
-
-test "a filter shows one ink" with scenarios {
-  check_replies("--job 7", ["filter red", "filter yellow 0", "F K"], filters_replies)
-}
-
-test "a filter turns the parrot, and no plate" with scenarios {
-  lines = ["filter black cw", "f b 0 ccw 2", "filter yellow cw 3", "filter red cw 4", "settings"]
-  check_replies("--job 12 --level master", lines, turns_replies)
-}
-
-test "studying shows nothing of moves that haven't been proofed" with scenarios {
-  lines = ["red right 2 down 2", "filter red", "wrong", "settings"]
-  check_replies("--job 7", lines, unproofed_moves_replies)
-}
-
-test "the latest proof is studied, unless another is named" with scenarios {
-  lines = [
-    "red right 2 down 2",
-    "yellow down 2",
-    "black left 2 up 2 cw 2",
-    "proof",
-    "w",
-    "filter red",
-    "filter red 0",
-    "wrong 0",
-  ]
-
-  check_replies("--job 7", lines, earlier_proof_replies)
-}
-
-test "a bad filter or wrong is refused, and the help says how to write them" with scenarios {
-  lines = [
-    "filter", "filter green", "filter red left 2", "filter red cw 0", "filter red cw 41",
-    "filter red cw cw", "filter red 0 1", "filter 0 red", "f red 9 up", "filter red 1",
-    "filter red 2 cw", "wrong -1", "wrong red", "w 0 0", "help",
-  ]
-
-  check_replies("--job 7", lines, refusals_replies)
-}
-
-test "a game that's studied along the way can be won on its last sheet" with scenarios {
-  lines = [
-    "black left 20",
-    "proof",
-    "filter yellow",
-    "reset",
-    "red up 1 cw",
-    "yellow right 2 up 2 ccw",
-    "blue left 1 down 1",
-    "black left 2 down 2 ccw",
-    "blue up",
-    "proof",
-    "wrong",
-    "filter blue",
-    "blue down",
-    "proof",
-  ]
-
-  check_replies("--job 12 --level master", lines, whole_game_replies)
-}
-
-// These are the owner's examples too. Each starts at the line that names the job.
-const steady_twice_game: [u8] = embed "replies/steady_twice.txt"
-const steady_answer_game: [u8] = embed "replies/steady_answer.txt"
-const three_steady_game: [u8] = embed "replies/three_steady.txt"
-const steady_moved_game: [u8] = embed "replies/steady_moved.txt"
-const none_steady_game: [u8] = embed "replies/none_steady.txt"
-
-fn check_game(arguments: Str, input: Str, game: [u8]) {
-  with_game(() => {
-    expect played(arguments, input) == "{instructions()}\n\n{game.utf8_lossy()}"
-  })
-}
-
-test "steady plates are listed once each, in the usual order" with scenarios {
-  check_game(
-    "--job 7 --steady black --steady red --steady black",
-    "wrong\nquit\n",
-    steady_twice_game,
-  )
-}
-
-test "the answer leaves a steady plate untouched, and is otherwise the same" with scenarios {
-  check_game("--steady yellow --job 12 --level master", "settings\ngive up\n", steady_answer_game)
-}
-
-test "a game with no steady plate is as it always was" with scenarios {
-  check_game("--job 12 --level master", "give up\n", none_steady_game)
-}
-
-test "with three plates steady, lining up the fourth wins" with scenarios {
-  arguments = "--job 7 --steady red --steady yellow --steady blue"
-  check_game(arguments, "black left 2 up 2 cw 2\nproof\n", three_steady_game)
-}
-
-test "a steady plate can be slid out of the way and put back" with scenarios {
-  input = "black left 20\nproof\nreset black\nproof\nred left down\nyellow right\nproof\n"
-  check_game("--job 7 --level apprentice --steady blue --steady black", input, steady_moved_game)
 }
 
 test "README.md's way to find a turned plate works" with scenarios {
