@@ -1,5 +1,6 @@
-// A plain version of the game, written from README.md and NOTES.md, for main.tests to compare with.
-// It takes the bird and the answer from the real generator, and shares no other code with the game.
+// A plain version of the game, written from README.md and NOTES.md, which agreement.tests compares
+// with the real one. It takes the bird and the answer from the real generator, and shares no other
+// code with the game.
 import random
 import ./birds
 import ./inks { Ink, Inks }
