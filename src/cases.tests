@@ -17,6 +17,43 @@ test "giving up shows the answer" with scenarios {
   check_case("given_up.txt", "--job 12 --level master", ["give up"])
 }
 
+test "missing with the last sheet shows the answer, and no more lines are taken" with scenarios {
+  lines = [
+    "black left 2 down 2 ccw",
+    "proof",
+    "red up cw",
+    "proof",
+    "blue left down",
+    "proof",
+    "yellow right 2 up 2 ccw",
+    "proof",
+  ]
+
+  check_case("last_sheet.txt", "--job 12 --level master", lines)
+}
+
+test "a proof can be looked at again, and isn't pulled twice" with scenarios {
+  lines = [
+    "proof", "red right 2 down 2", "proof", "blue up", "look", "look 0", "look 2", "reset blue",
+    "proof", "settings",
+  ]
+
+  check_case("looking_back.txt", "--job 7", lines)
+}
+
+test "a move that's too far or badly formed changes nothing" with scenarios {
+  lines = [
+    "red left 20", "red cw left", "red right 40", "red right", "red left 41", "red up back", "red",
+    "squawk", "", "settings", "table", "quit", "give up",
+  ]
+
+  check_case("limits.txt", "--job 7", lines)
+}
+
+test "the largest job can be played, and asked for by short options" with scenarios {
+  check_case("largest_job.txt", "-j 18446744073709551615 -l apprentice --plain", ["give up"])
+}
+
 test "a filter shows one ink" with scenarios {
   check_case("filters.txt", "--job 7", ["filter red", "filter yellow 0", "F K"])
 }
@@ -98,4 +135,11 @@ test "a steady plate can be slid out of the way and put back" with scenarios {
     "black left 20", "proof", "reset black", "proof", "red left down", "yellow right", "proof",
   ]
   check_case("steady_moved.txt", arguments, lines)
+}
+
+test "a first proof that fits more than one place for yellow can cost a second sheet"
+    with scenarios {
+  arguments = "--job 525 --steady red --steady blue --steady black"
+  lines = ["yellow up 2", "proof", "reset yellow", "yellow left up", "proof"]
+  check_case("choice_for_yellow.txt", arguments, lines)
 }

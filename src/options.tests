@@ -47,15 +47,16 @@ test "--steady takes only a plate's whole name" with scenarios {
 
 test "a game that would open on the parrot is refused" with scenarios {
   with_game(() => {
-    expect refusal(each("--job 7", "--level master") + steady_options(Ink.all))
+    expect refusal(each("", "--job 7", "--level master") + steady_options(Ink.all))
       == "parrot: --steady has to leave a plate to line up (see --help)\n"
   })
 }
 
 test "a game that would hide a slip is refused, without naming the plate" with scenarios {
   with_game(() => {
-    expect refusal("--job 209538 --steady red")
-      == "parrot: --steady would hide another plate's slip in job 209538. Try another job.\n"
+    (job, level) = each((209538, ""), (1404481, " --level master"))
+    expect refusal("--job {job}{level} --steady red")
+      == "parrot: --steady would hide another plate's slip in job {job}. Try another job.\n"
   })
 }
 
