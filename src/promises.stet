@@ -56,16 +56,6 @@ spec fn ends_game(command: Command, game: Game) -> Bool {
   wins(command, game) or loses(command, game) or command == :give_up or command == :quit
 }
 
-// A reply announces a win by ending with the score, and no other reply ends in the same words.
-spec fn announces_win(reply: Reply) -> Bool { reply.text is some(text) and is_praise(text) }
-
-spec fn is_praise(text: [u8]) -> Bool { text.ends_with(" sheets used.") }
-
-spec fn gives_score(reply: Reply, game: Game) -> Bool {
-  reply.text is some(text)
-    and text.bytes.ends_with("You win, with {game.latest()} of {game.stock} sheets used.")
-}
-
 spec fn is_refused(command: Command, game: Game) -> Bool {
   match command {
     :adjust(plate, change) => not stays_in_reach(game.settings.of(plate), change)

@@ -1,5 +1,5 @@
 // The conversation with the player: a line comes in, and whole lines go out.
-part promises
+part promises, winning
 
 import printf
 import ./commands { Command, Mistake, asks_for, max_count, moves_for }
@@ -144,7 +144,10 @@ fn Session.obey(edit self, command: Command) -> Reply {
   claim moves_as_told(command, (old @game).settings, @game.settings)
   claim spends_as_told(command, old @game, @game)
   claim (succeeds and result.is_last) == ends_game(command, old @game)
-  claim (succeeds and announces_win(result)) == wins(command, old @game)
+  claim (succeeds and announces_win(result)) == wins(command, old @game) by {
+    other_replies_are_unlike_a_win(self, command)
+  }
+
   claim if succeeds { shows_as_told(command, old @game, self, result) }
   claim fails == is_refused(command, old @game)
   claim is_same_job(old self, self)
@@ -178,8 +181,6 @@ fn Session.obey(edit self, command: Command) -> Reply {
 }
 
 fn Session.look(self, number: Int) -> Text {
-  claim not is_praise(result)
-
   if not @game.has_proof(number) { return @explain_missing(number) }
 
   "{@show_proof(number)}\nIt was pulled with:\n{list_settings(@game.pulled[number])}"
@@ -190,8 +191,6 @@ fn Session.wrong(self, number: Int) -> Text {
     printed = @game.job.proof_with(@game.pulled[number])
     result.starts_with(view.wrong_cells(@game.job.parrot(), printed, "PROOF {number}", @style))
   }
-
-  claim not is_praise(result)
 
   if not @game.has_proof(number) { return @explain_missing(number) }
 
@@ -210,8 +209,6 @@ fn Session.filter(self, ink: Ink, number: Int, turns: QuarterTurns) -> Text {
     result == view.filter(ink, turns, @game.job.parrot(), printed, "PROOF {number}", @style)
   }
 
-  claim not is_praise(result)
-
   if not @game.has_proof(number) { return @explain_missing(number) }
 
   view.filter(ink, turns, @game.job.parrot(), @game.picture(number), "PROOF {number}", @style)
@@ -222,7 +219,7 @@ fn Session.explain_missing(self, number: Int) -> Text {
 }
 
 fn Session.judge_proof(self) -> Reply {
-  claim announces_win(result) == (@game.outcome() == :won)
+  claim announces_win(result) == (@game.outcome() == :won) by { a_miss_is_unlike_a_win(self) }
   claim if announces_win(result) { gives_score(result, @game) }
 
   sheet = @show_proof(@game.latest())
@@ -236,7 +233,6 @@ fn Session.judge_proof(self) -> Reply {
 fn Session.show_proof(self, number: Int) -> Text {
   spec printed = @game.job.proof_with(@game.pulled[number])
   claim result.starts_with(view.side_by_side(@game.job.parrot(), printed, "PROOF {number}", @style))
-  claim not is_praise(result)
 
   parrot = @game.job.parrot()
   proof = @game.picture(number)
@@ -269,32 +265,20 @@ fn Session.reveal_answer(self) -> Text {
 }
 
 pub fn Session.farewell(self) -> Text {
-  claim not is_praise(result)
-
   var text = "To try this job again, start with --job {@number} --level {@level.name}"
   for plate in @steady.list() { text.add(" --steady {plate.name}") }
   text
 }
 
 fn list_settings(settings: Layout) -> Text {
-  // Moves never end with a period, which is how the proof tells them from a win's announcement.
-  claim result.ends_with(setting_line(settings, :black))
-  claim result.size > 0 and result[result.size - 1] != '.'
-  claim not is_praise(result)
-
   Ink.all.map(plate => setting_line(settings, plate)).join("\n")
 }
 
 fn setting_line(settings: Layout, plate: Ink) -> Text {
-  claim result.size > 0 and result[result.size - 1] != '.'
-  claim not is_praise(result)
-
   "  {plate.name.pad_end(6)} {moves_for(settings.of(plate))}"
 }
 
 fn explain_mistake(mistake: Mistake) -> Text {
-  claim not is_praise(result)
-
   match mistake {
     :unknown_command => "That isn't a command. Type help to see them."
     :no_move => "Say how the plate should move, as in: red left 2"
@@ -307,8 +291,6 @@ fn explain_mistake(mistake: Mistake) -> Text {
 fn quoted(word: Str) -> Text { "\"{printf.replace_control_chars(word)}\"" }
 
 fn explain_refusal(refusal: Refusal) -> Text {
-  claim not is_praise(result)
-
   match refusal {
     :too_far(plate) =>
       "The {plate.name} plate can't go more than {travel} cells from where it began."

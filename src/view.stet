@@ -38,8 +38,6 @@ fn draw_mark(mark: Mark, style: Style) -> Text {
 
 // The table is worked out by the same function that prints the cells, so the two can't disagree.
 pub fn mixing_table(style: Style) -> Text {
-  claim result.ends_with("inks")  // So it can't be taken for the announcement of a win.
-
   var lines: List<Text> = ["THE MIXING TABLE"]
   for mixture in color_mixtures() { lines.push(table_row(mixture, recipe(mixture), style)) }
   lines.push(table_row(Inks { black: true }, "black, alone or over any other inks", style))
@@ -68,14 +66,8 @@ pub fn legend() -> Text {
   entries.join("   ")
 }
 
-// Such a line can't be taken for the announcement of a win.
-pub spec fn ends_with_count(text: [u8]) -> Bool {
-  text.size >= 2 and text[text.size - 2].is_digit()
-}
-
 pub fn plain_differences(inks: [Ink], parrot: Picture, proof: Picture) -> Text {
   require inks.size > 0
-  claim ends_with_count(result)
 
   counts = inks.map(ink => "{ink.name} {count_plain_differences(ink, parrot, proof)}")
   "Cells that plainly differ: {counts.join(", ")}."
@@ -99,8 +91,6 @@ pub fn filter(
   title: Str,
   style: Style,
 ) -> Text {
-  claim ends_with_count(result) or result.ends_with("that.")
-
   turned = press.turned(parrot, turns)
   text = """
     {frame(study.one_ink(turned, ink), heading(turns), study.one_ink(proof, ink), title, style)}
