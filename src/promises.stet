@@ -81,7 +81,7 @@ spec fn shows_as_told(command: Command, earlier: Game, later: Session, reply: Re
     :filter(ink, number, turns) =>
       reply.text == later.filter(ink, number else later.game.latest(), turns)
     :mixing_table => reply.text == view.mixing_table(later.style)
-    :help => reply.text == help
+    :help => reply.text == messages.help
     :quit => reply.text == later.farewell()
     :blank => reply.text is none
     :give_up => true

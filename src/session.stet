@@ -1,11 +1,11 @@
 // The conversation with the player: a line comes in, and whole lines go out.
 part promises, winning
 
-import printf
-import ./commands { Command, Mistake, asks_for, max_count, moves_for }
-import ./game { Game, Refusal }
+import ./commands { Command, asks_for }
+import ./game { Game }
 import ./inks { Ink, Inks }
-import ./jobs { Level, travel }
+import ./jobs { Level }
+import ./messages { explain_mistake, explain_refusal, list_settings, setting_line }
 import ./press { Layout, Picture, Position, QuarterTurns, count_differences }
 import ./view { Style }
 
@@ -16,24 +16,6 @@ pub type UnfairJob { pub readonly number: u64 }
 
 // `text` is none if there's nothing to say.
 pub data Reply { text: Text?, is_last: Bool = false }
-
-const help = """
-  Make your proof look exactly like the parrot. Only `proof` costs a sheet.
-    red left 2 up   slide a plate left, right, up or down (or: r l 2 u)
-    blue cw         turn a plate a quarter clockwise; also ccw, and cw 2
-    proof           print the plates as they now stand (p)
-    look [N]        see the latest proof again, or proof N
-    wrong [N]       see only its wrong cells (w)
-    filter red [N]  see only one ink; end with cw or ccw to turn the parrot (f)
-    settings        list your moves so far (s)
-    reset [PLATE]   take back your moves for one plate, or for all four
-    table           show the mixing table (t)
-    give up         see the answer; quit (q) leaves without it
-  The plates are red, yellow, blue and black (r, y, b, k). Each turns on its own
-  middle, which is cell 0, 0 when it's lined up. Ink off the sheet is lost.
-  """
-
-const lament = "That was the last sheet. The parrot looks at you, more or less."
 
 pub fn Session.new(
   number: u64,
@@ -68,29 +50,12 @@ pub fn Session.opening(self) -> Text {
 
     {view.mixing_table(@style)}
 
-    {help}
+    {messages.help}
 
-    Job {@number} ({@level.name}): the {@game.job.name()}.
-    {describe_slips(@level, @steady)}
+    {messages.introduce_job(@number, @level, @steady, @game.job.name())}
 
     {@show_proof(0)}
     """
-}
-
-fn describe_slips(level: Level, steady: Inks) -> Text {
-  // The steady plates may be among those that would have turned, so a count would give that away.
-  turned = match level.turned_plates {
-    0 => "none has"
-    _ if steady != Inks {} => "may have"
-    1 => "one has also"
-    else => "{level.turned_plates} have also"
-  }
-
-  distance = level.farthest_slip.with_noun("cell", "cells")
-  slips = "has slipped up to {distance} each way, and {turned} turned."
-  if steady == Inks {} { return "Each plate {slips}" }
-
-  "Already lined up: {steady.list().map(plate => plate.name).join(", ")}.\nEach other plate {slips}"
 }
 
 pub fn Session.answer(edit self, line: Str) -> Reply {
@@ -173,15 +138,15 @@ fn Session.obey(edit self, command: Command) -> Reply {
     :filter(ink, number, turns) => Reply { text: @filter(ink, number else @game.latest(), turns) }
     :settings => Reply { text: list_settings(@game.settings) }
     :mixing_table => Reply { text: view.mixing_table(@style) }
-    :help => Reply { text: help }
-    :give_up => Reply { text: @reveal_answer(), is_last: true }
+    :help => Reply { text: messages.help }
+    :give_up => Reply { text: @concede(), is_last: true }
     :quit => Reply { text: @farewell(), is_last: true }
     :blank => Reply { text: none }
   }
 }
 
 fn Session.look(self, number: Int) -> Text {
-  if not @game.has_proof(number) { return @explain_missing(number) }
+  if not @game.has_proof(number) { return messages.explain_missing(number, @game.latest()) }
 
   "{@show_proof(number)}\nIt was pulled with:\n{list_settings(@game.pulled[number])}"
 }
@@ -192,7 +157,7 @@ fn Session.wrong(self, number: Int) -> Text {
     result.starts_with(view.wrong_cells(@game.job.parrot(), printed, "PROOF {number}", @style))
   }
 
-  if not @game.has_proof(number) { return @explain_missing(number) }
+  if not @game.has_proof(number) { return messages.explain_missing(number, @game.latest()) }
 
   parrot = @game.job.parrot()
   proof = @game.picture(number)
@@ -209,13 +174,9 @@ fn Session.filter(self, ink: Ink, number: Int, turns: QuarterTurns) -> Text {
     result == view.filter(ink, turns, @game.job.parrot(), printed, "PROOF {number}", @style)
   }
 
-  if not @game.has_proof(number) { return @explain_missing(number) }
+  if not @game.has_proof(number) { return messages.explain_missing(number, @game.latest()) }
 
   view.filter(ink, turns, @game.job.parrot(), @game.picture(number), "PROOF {number}", @style)
-}
-
-fn Session.explain_missing(self, number: Int) -> Text {
-  "There's no proof {number}. The first is 0, and the latest is {@game.latest()}."
 }
 
 fn Session.judge_proof(self) -> Reply {
@@ -225,8 +186,8 @@ fn Session.judge_proof(self) -> Reply {
   sheet = @show_proof(@game.latest())
   match @game.outcome() {
     :playing => Reply { text: sheet }
-    :won => Reply { text: "{sheet}\n{@praise()}", is_last: true }
-    :out_of_sheets => Reply { text: "{sheet}\n{lament}\n{@reveal_answer()}", is_last: true }
+    :won => Reply { text: "{sheet}\n{messages.praise(@game.latest(), @game.stock)}", is_last: true }
+    :out_of_sheets => Reply { text: "{sheet}\n{messages.lament}\n{@concede()}", is_last: true }
   }
 }
 
@@ -247,55 +208,8 @@ fn Session.caption(self, parrot: Picture, proof: Picture) -> Text {
     """
 }
 
-fn Session.praise(self) -> Text {
-  squawk = if @game.latest() == 1 {
-    "First pull! First pull!"
-  } else if @game.sheets_left() == 0 {
-    "Close one! Close one!"
-  } else {
-    "Pretty Polly! Pretty Polly!"
-  }
-
-  "\"{squawk}\" You win, with {@game.latest()} of {@game.stock} sheets used."
+fn Session.concede(self) -> Text {
+  "{messages.reveal_answer(@game.job.remedy())}\n{@farewell()}"
 }
 
-fn Session.reveal_answer(self) -> Text {
-  "From the first proof, these moves would have lined it up:\n"
-    + "{list_settings(@game.job.remedy())}\n{@farewell()}"
-}
-
-pub fn Session.farewell(self) -> Text {
-  var text = "To try this job again, start with --job {@number} --level {@level.name}"
-  for plate in @steady.list() { text.add(" --steady {plate.name}") }
-  text
-}
-
-fn list_settings(settings: Layout) -> Text {
-  Ink.all.map(plate => setting_line(settings, plate)).join("\n")
-}
-
-fn setting_line(settings: Layout, plate: Ink) -> Text {
-  "  {plate.name.pad_end(6)} {moves_for(settings.of(plate))}"
-}
-
-fn explain_mistake(mistake: Mistake) -> Text {
-  match mistake {
-    :unknown_command => "That isn't a command. Type help to see them."
-    :no_move => "Say how the plate should move, as in: red left 2"
-    :unknown_move(word) => "{quoted(word)} isn't a move. Use left, right, up, down, cw or ccw."
-    :bad_count(word) => "{quoted(word)} isn't a count from 1 to {max_count}."
-    :bad_filter => "Say an ink, then a proof or a turn if you like, as in: filter red 0 cw"
-  }
-}
-
-fn quoted(word: Str) -> Text { "\"{printf.replace_control_chars(word)}\"" }
-
-fn explain_refusal(refusal: Refusal) -> Text {
-  match refusal {
-    :too_far(plate) =>
-      "The {plate.name} plate can't go more than {travel} cells from where it began."
-    :already_pulled(number) =>
-      "Proof {number} had these settings, so keep the sheet. Type: look {number}"
-    :game_over => "This job is finished."
-  }
-}
+pub fn Session.farewell(self) -> Text { messages.farewell(@number, @level, @steady) }
