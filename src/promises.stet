@@ -75,11 +75,10 @@ spec fn shows_as_told(command: Command, earlier: Game, later: Session, reply: Re
     :proof => reply == later.judge_proof()
       and shows_proof(later, later.game.latest(), reply)
       and (if wins(command, earlier) { gives_score(reply, later.game) })
-    :look(number) => reply.text == later.look(number else later.game.latest())
+    :look(number) => reply.text == later.inspect(number, :look)
       and shows_proof(later, number else later.game.latest(), reply)
-    :wrong(number) => reply.text == later.wrong(number else later.game.latest())
-    :filter(ink, number, turns) =>
-      reply.text == later.filter(ink, number else later.game.latest(), turns)
+    :wrong(number) => reply.text == later.inspect(number, :wrong)
+    :filter(ink, number, turns) => reply.text == later.inspect(number, :filter(ink, turns))
     :mixing_table => reply.text == view.mixing_table(later.style)
     :help => reply.text == messages.help
     :quit => reply.text == later.farewell()
@@ -93,6 +92,17 @@ spec fn shows_proof(session: Session, number: Int, reply: Reply) -> Bool {
     reply.text is some(text) and text.bytes.starts_with(session.show_proof(number))
   } else {
     true
+  }
+}
+
+spec fn shows_through(lens: Lens, session: Session, number: Int, text: Str) -> Bool {
+  if not (0 <= number < session.game.pulled.size) { return true }
+
+  pictures = session.comparison(number)
+  match lens {
+    :look => text.starts_with(session.show_proof(number))
+    :wrong => text.starts_with(view.wrong_side_by_side(pictures, session.style))
+    :filter(ink, turns) => text == view.filter(pictures, ink, turns, session.style)
   }
 }
 
@@ -117,16 +127,11 @@ spec fn look_alike(a: Session, b: Session) -> Bool {
 }
 
 // Nothing that's written about a job depends on its secrets, until the game is lost or given up.
-pub proof fn screens_keep_the_secret(a: Session, b: Session, number: Int) {
+pub proof fn screens_keep_the_secret(a: Session, b: Session, asked: Int?, lens: Lens) {
   require look_alike(a, b)
 
   claim a.opening() == b.opening()
-  claim a.look(number) == b.look(number)
-  claim a.wrong(number) == b.wrong(number)
-  claim every ink: Ink {
-    every turns in 0..4 { a.filter(ink, number, turns) == b.filter(ink, number, turns) }
-  }
-
+  claim a.inspect(asked, lens) == b.inspect(asked, lens)
   claim if a.game.outcome() != :out_of_sheets { a.judge_proof() == b.judge_proof() }
   claim a.farewell() == b.farewell()
 }
@@ -145,6 +150,8 @@ pub proof fn studies_use_only_two_pictures(
   require a.game.picture(number) == b.game.picture(number)
   require a.style == b.style
 
-  claim a.filter(ink, number, turns) == b.filter(ink, number, turns)
-  claim if a.game.sheets_left() == b.game.sheets_left() { a.wrong(number) == b.wrong(number) }
+  claim a.inspect(number, :filter(ink, turns)) == b.inspect(number, :filter(ink, turns))
+  claim if a.game.sheets_left() == b.game.sheets_left() {
+    a.inspect(number, :wrong) == b.inspect(number, :wrong)
+  }
 }

@@ -1,4 +1,5 @@
-// The conversation with the player: a line comes in, and whole lines go out.
+// The conversation with the player: a line comes in, and whole lines go out. This module obeys the
+// line and chooses the reply, which messages.stet words and view.stet lays out.
 part promises, winning
 
 import ./commands { Command, asks_for }
@@ -6,8 +7,8 @@ import ./game { Game }
 import ./inks { Ink, Inks }
 import ./jobs { Level }
 import ./messages { explain_mistake, explain_refusal, list_settings, setting_line }
-import ./press { Layout, Picture, Position, QuarterTurns, count_differences }
-import ./view { Style }
+import ./press { Layout, Picture, Position, QuarterTurns }
+import ./view { Comparison, Style }
 
 pub type Session { game: Game, number: u64, level: Level, steady: Inks, style: Style }
 
@@ -16,6 +17,9 @@ pub type UnfairJob { pub readonly number: u64 }
 
 // `text` is none if there's nothing to say.
 pub data Reply { text: Text?, is_last: Bool = false }
+
+// The ways to see a proof that has already been pulled.
+type Lens = look | wrong | filter(Ink, QuarterTurns)
 
 pub fn Session.new(
   number: u64,
@@ -45,17 +49,8 @@ pub fn Session.opening(self) -> Text {
   claim jobs.Job.remedy never called
   claim before jobs.Job.proof_with(_, settings) { settings == @game.pulled[0] }
 
-  """
-    THE MISPRINTED PARROT
-
-    {view.mixing_table(@style)}
-
-    {messages.help}
-
-    {messages.introduce_job(@number, @level, @steady, @game.job.name())}
-
-    {@show_proof(0)}
-    """
+  introduction = messages.introduce_job(@number, @level, @steady, @game.job.name())
+  view.opening(introduction, @show_proof(0), @style)
 }
 
 pub fn Session.answer(edit self, line: Str) -> Reply {
@@ -133,9 +128,9 @@ fn Session.obey(edit self, command: Command) -> Reply {
       @game.pull_proof()
       @judge_proof()
     }
-    :look(number) => Reply { text: @look(number else @game.latest()) }
-    :wrong(number) => Reply { text: @wrong(number else @game.latest()) }
-    :filter(ink, number, turns) => Reply { text: @filter(ink, number else @game.latest(), turns) }
+    :look(number) => Reply { text: @inspect(number, :look) }
+    :wrong(number) => Reply { text: @inspect(number, :wrong) }
+    :filter(ink, number, turns) => Reply { text: @inspect(number, :filter(ink, turns)) }
     :settings => Reply { text: list_settings(@game.settings) }
     :mixing_table => Reply { text: view.mixing_table(@style) }
     :help => Reply { text: messages.help }
@@ -145,38 +140,19 @@ fn Session.obey(edit self, command: Command) -> Reply {
   }
 }
 
-fn Session.look(self, number: Int) -> Text {
+// Shows the proof that was asked for, or the latest if none was.
+fn Session.inspect(self, asked: Int?, lens: Lens) -> Text {
+  claim shows_through(lens, self, asked else @game.latest(), result)
+
+  number = asked else @game.latest()
   if not @game.has_proof(number) { return messages.explain_missing(number, @game.latest()) }
 
-  "{@show_proof(number)}\nIt was pulled with:\n{list_settings(@game.pulled[number])}"
-}
-
-fn Session.wrong(self, number: Int) -> Text {
-  claim if 0 <= number < @game.pulled.size {
-    printed = @game.job.proof_with(@game.pulled[number])
-    result.starts_with(view.wrong_cells(@game.job.parrot(), printed, "PROOF {number}", @style))
+  pictures = @comparison(number)
+  match lens {
+    :look => view.look(pictures, @game.pulled[number], @game.sheets_left(), @style)
+    :wrong => view.wrong(pictures, @game.sheets_left(), @style)
+    :filter(ink, turns) => view.filter(pictures, ink, turns, @style)
   }
-
-  if not @game.has_proof(number) { return messages.explain_missing(number, @game.latest()) }
-
-  parrot = @game.job.parrot()
-  proof = @game.picture(number)
-  """
-    {view.wrong_cells(parrot, proof, "PROOF {number}", @style)}
-    {@caption(parrot, proof)}
-    {view.plain_differences(Ink.all, parrot, proof)}
-    """
-}
-
-fn Session.filter(self, ink: Ink, number: Int, turns: QuarterTurns) -> Text {
-  claim if 0 <= number < @game.pulled.size {
-    printed = @game.job.proof_with(@game.pulled[number])
-    result == view.filter(ink, turns, @game.job.parrot(), printed, "PROOF {number}", @style)
-  }
-
-  if not @game.has_proof(number) { return messages.explain_missing(number, @game.latest()) }
-
-  view.filter(ink, turns, @game.job.parrot(), @game.picture(number), "PROOF {number}", @style)
 }
 
 fn Session.judge_proof(self) -> Reply {
@@ -192,20 +168,18 @@ fn Session.judge_proof(self) -> Reply {
 }
 
 fn Session.show_proof(self, number: Int) -> Text {
-  spec printed = @game.job.proof_with(@game.pulled[number])
-  claim result.starts_with(view.side_by_side(@game.job.parrot(), printed, "PROOF {number}", @style))
+  claim result.starts_with(view.side_by_side(@comparison(number), @style))
 
-  parrot = @game.job.parrot()
-  proof = @game.picture(number)
-  "{view.side_by_side(parrot, proof, "PROOF {number}", @style)}\n{@caption(parrot, proof)}"
+  view.whole_proof(@comparison(number), @game.sheets_left(), @style)
 }
 
-fn Session.caption(self, parrot: Picture, proof: Picture) -> Text {
-  wrong = count_differences(parrot, proof).with_noun("cell is", "cells are")
-  """
-       {view.legend()}
-    {wrong} wrong. You have {@game.sheets_left().with_noun("sheet", "sheets")} left.
-    """
+fn Session.comparison(self, number: Int) -> Comparison {
+  // The claims about which proof is shown all call this, so they wouldn't notice a wrong one.
+  claim result.number == number
+    and result.parrot == @game.job.parrot()
+    and result.proof == @game.job.proof_with(@game.pulled[number])
+
+  Comparison { number, parrot: @game.job.parrot(), proof: @game.picture(number) }
 }
 
 fn Session.concede(self) -> Text {

@@ -1,11 +1,15 @@
-// Turns the game's values into the lines that the player reads.
+// Lays out the opening, the mixing table and each way of seeing a proof. It's never given a job.
 import ./commands { moves_for }
 import ./inks { Ink, Inks, Shade, alone, color_mixtures, mix }
-import ./press { Picture, Position, QuarterTurns, side }
+import ./messages
+import ./press { Layout, Picture, Position, QuarterTurns, count_differences, side }
 import ./study { Drawing, Mark, count_plain_differences }
 
 // Color only tints the letters, so a player without it sees all of the same information.
 pub type Style = plain | colored
+
+// A proof and its number, with the parrot that it should match.
+pub data Comparison { number: Int, parrot: Picture, proof: Picture }
 
 // The letter's color and its background, in a terminal's palette of 256.
 table tint(shade: Shade) -> (Int, Int) {
@@ -36,6 +40,20 @@ fn draw_mark(mark: Mark, style: Style) -> Text {
   }
 }
 
+pub fn opening(introduction: Str, first_proof: Str, style: Style) -> Text {
+  """
+    THE MISPRINTED PARROT
+
+    {mixing_table(style)}
+
+    {messages.help}
+
+    {introduction}
+
+    {first_proof}
+    """
+}
+
 // The table is worked out by the same function that prints the cells, so the two can't disagree.
 pub fn mixing_table(style: Style) -> Text {
   var lines: List<Text> = ["THE MIXING TABLE"]
@@ -55,7 +73,7 @@ fn recipe(mixture: Inks) -> Text {
 }
 
 // The part of the table that's hard to remember, in one line.
-pub fn legend() -> Text {
+fn legend() -> Text {
   var entries = List<Text>()
   for mixture in color_mixtures() {
     keys = mixture.list().map(ink => ink.key)
@@ -73,29 +91,56 @@ pub fn plain_differences(inks: [Ink], parrot: Picture, proof: Picture) -> Text {
   "Cells that plainly differ: {counts.join(", ")}."
 }
 
-pub fn side_by_side(parrot: Picture, proof: Picture, title: Str, style: Style) -> Text {
-  frame(study.whole(parrot), heading(0), study.whole(proof), title, style)
+fn caption(pictures: Comparison, sheets_left: Int) -> Text {
+  count = count_differences(pictures.parrot, pictures.proof).with_noun("cell is", "cells are")
+  """
+       {legend()}
+    {count} wrong. You have {sheets_left.with_noun("sheet", "sheets")} left.
+    """
 }
 
-pub fn wrong_cells(parrot: Picture, proof: Picture, title: Str, style: Style) -> Text {
-  left = study.wrong_cells(parrot, proof)
-  frame(left, heading(0), study.wrong_cells(proof, parrot), title, style)
+// A proof as it comes off the press.
+pub fn whole_proof(pictures: Comparison, sheets_left: Int, style: Style) -> Text {
+  "{side_by_side(pictures, style)}\n{caption(pictures, sheets_left)}"
 }
 
-// The whole reply to `filter`. The cells are compared as they're drawn, with the parrot turned.
-pub fn filter(
-  ink: Ink,
-  turns: QuarterTurns,
-  parrot: Picture,
-  proof: Picture,
-  title: Str,
-  style: Style,
-) -> Text {
-  turned = press.turned(parrot, turns)
+pub fn side_by_side(pictures: Comparison, style: Style) -> Text {
+  left = study.whole(pictures.parrot)
+  frame(left, heading(0), study.whole(pictures.proof), pictures.number, style)
+}
+
+// The reply to `look`.
+pub fn look(pictures: Comparison, pulled_with: Layout, sheets_left: Int, style: Style) -> Text {
+  """
+    {whole_proof(pictures, sheets_left, style)}
+    It was pulled with:
+    {messages.list_settings(pulled_with)}
+    """
+}
+
+// The reply to `wrong`.
+pub fn wrong(pictures: Comparison, sheets_left: Int, style: Style) -> Text {
+  """
+    {wrong_side_by_side(pictures, style)}
+    {caption(pictures, sheets_left)}
+    {plain_differences(Ink.all, pictures.parrot, pictures.proof)}
+    """
+}
+
+pub fn wrong_side_by_side(pictures: Comparison, style: Style) -> Text {
+  left = study.wrong_cells(pictures.parrot, pictures.proof)
+  right = study.wrong_cells(pictures.proof, pictures.parrot)
+  frame(left, heading(0), right, pictures.number, style)
+}
+
+// The reply to `filter`. The cells are compared as they're drawn, with the parrot turned.
+pub fn filter(pictures: Comparison, ink: Ink, turns: QuarterTurns, style: Style) -> Text {
+  turned = press.turned(pictures.parrot, turns)
+  left = study.one_ink(turned, ink)
   text = """
-    {frame(study.one_ink(turned, ink), heading(turns), study.one_ink(proof, ink), title, style)}
+    {frame(left, heading(turns), study.one_ink(pictures.proof, ink), pictures.number, style)}
        {alone(ink).letter} = {ink.name}   . = no {ink.name}   ? = can't tell
-    {plain_differences([ink], turned, proof)}
+    {plain_differences([ink], turned, pictures.proof)}
     """
 
   if turns == 0 { text } else { "{text}\n{turn_hint(ink, Position { turns })}" }
@@ -111,16 +156,10 @@ fn heading(turns: QuarterTurns) -> Text {
 }
 
 // Draws a proof to the right of the parrot, in under 80 columns.
-fn frame(
-  parrot: Drawing,
-  parrot_title: Str,
-  proof: Drawing,
-  proof_title: Str,
-  style: Style,
-) -> Text {
+fn frame(parrot: Drawing, parrot_title: Str, proof: Drawing, number: Int, style: Style) -> Text {
   ruler = List.filled_by(side, column => "{from_middle(column)} ").join("")
   var lines: List<Text> = [
-    paired(" ", parrot_title.pad_end(2 * side), proof_title),
+    paired(" ", parrot_title.pad_end(2 * side), "PROOF {number}"),
     paired(" ", ruler, ruler),
   ]
 

@@ -17,11 +17,22 @@ test "the published mixing table" {
 
 expect legend() == "O = r+y   P = r+b   G = y+b   P = r+y+b   K = black over anything"
 
+// The yellow dot has slipped onto the red one.
+fn misprinted_dots() -> Comparison {
+  slips = Layout { yellow: Position { right: 4, down: 4 } }
+  Comparison {
+    number: 1,
+    parrot: press.artwork(four_dots()),
+    proof: press.print(four_dots(), slips),
+  }
+}
+
+fn perfect_proof(picture: Picture) -> Comparison {
+  Comparison { number: 1, parrot: picture, proof: picture }
+}
+
 test "a proof is drawn beside the parrot" {
-  slips = press.Layout { yellow: press.Position { right: 4, down: 4 } }
-  drawing =
-    side_by_side(press.artwork(four_dots()), press.print(four_dots(), slips), "PROOF 1", :plain)
-  lines = drawing.lines()
+  lines = side_by_side(misprinted_dots(), :plain).lines()
   expect lines.size == 19
   expect lines[0] == "   THE PARROT                              PROOF 1"
   expect lines[1] == "   8 7 6 5 4 3 2 1 0 1 2 3 4 5 6 7 8       8 7 6 5 4 3 2 1 0 1 2 3 4 5 6 7 8"
@@ -94,19 +105,17 @@ test "every cell of the pictures and the table has its own shade's tint" {
   shade = each(Shade.all)
   cell = draw_cell(shade, :colored)
   picture: Picture = List.filled(press.area, shade)
-  expect side_by_side(picture, picture, "PROOF 1", :colored).count(cell) == 2 * press.area
+  expect side_by_side(perfect_proof(picture), :colored).count(cell) == 2 * press.area
   expect mixing_table(:colored).contains("{cell} {shade.name} ")
 }
 
 test "only the wrong cells keep their letters and tints, and no line ends in a space" {
-  parrot = press.artwork(four_dots())
-  proof = press.print(four_dots(), press.Layout { yellow: press.Position { right: 4, down: 4 } })
-  lines = wrong_cells(parrot, proof, "PROOF 1", :plain).lines()
+  lines = wrong_side_by_side(misprinted_dots(), :plain).lines()
   expect lines[2] == "8                                       8"
   expect lines[6] == "4          y                            4          ."
   expect lines[10] == "0                  r                    0                  O"
 
-  colored = wrong_cells(parrot, proof, "PROOF 1", :colored)
+  colored = wrong_side_by_side(misprinted_dots(), :colored)
   expect colored.count("\u{1b}[0m") == 4
   expect colored.contains(draw_cell(each(Shade.yellow, :paper, :red, :orange), :colored))
   expect not colored.contains(" \n") and not colored.ends_with(" ")
@@ -114,8 +123,7 @@ test "only the wrong cells keep their letters and tints, and no line ends in a s
 
 test "a filter's letters have their usual tints, and a question mark has none" {
   ink = each(Ink.all)
-  picture = press.artwork(four_dots())
-  drawing = filter(ink, 0, picture, picture, "PROOF 1", :colored)
+  drawing = filter(perfect_proof(press.artwork(four_dots())), ink, 0, :colored)
   hidden = if ink == :black { 0 } else { 2 }
   expect drawing.count(draw_cell(alone(ink), :colored)) == 2
   expect drawing.count("\u{1b}[0m? \u{1b}[38") == hidden

@@ -27,9 +27,9 @@ proof fn other_replies_are_unlike_a_win(session: Session, command: Command) {
   claim match command {
     :adjust(plate, _) => is_unlike_a_win(setting_line(game.settings, plate))
     :settings | :reset(_) => is_unlike_a_win(list_settings(game.settings))
-    :look(number) => is_unlike_a_win(session.look(number else latest))
-    :wrong(number) => is_unlike_a_win(session.wrong(number else latest))
-    :filter(ink, number, turns) => is_unlike_a_win(session.filter(ink, number else latest, turns))
+    :look(number) => is_unlike_a_win(session.inspect(number, :look))
+    :wrong(number) => is_unlike_a_win(session.inspect(number, :wrong))
+    :filter(ink, number, turns) => is_unlike_a_win(session.inspect(number, :filter(ink, turns)))
     :mixing_table => is_unlike_a_win(view.mixing_table(session.style))
     else => true
   }
