@@ -35,8 +35,35 @@ pub type Job { title: Text, plates: Plates, slips: Layout }
 
 spec fn has_slipped(slips: Layout, plate: Ink) -> Bool { slips.of(plate) != Position {} }
 
+// Whether the plate has left a trace: a cell that plainly has its ink in one picture, and plainly
+// not in the other.
 spec fn is_seen_to_slip(plate: Ink, parrot: Picture, proof: Picture) -> Bool {
   any cell in 0..area { must_differ(plate, parrot[cell], proof[cell]) }
+}
+
+spec fn shows_every_slip(plates: Plates, slips: Layout) -> Bool {
+  slips != Layout {} and every plate: Ink {
+    if has_slipped(slips, plate) {
+      is_seen_to_slip(plate, artwork(plates), print(plates, slips))
+    }
+  }
+}
+
+// Fairness is all that it takes to meet the claims on Job.
+proof fn fair_slips_make_a_job(plates: Plates, slips: Layout) {
+  require is_within(slips, max_slip) and shows_every_slip(plates, slips)
+
+  claim print(plates, slips) != artwork(plates)
+  claim every plate: Ink {
+    if is_seen_to_slip(plate, artwork(plates), print(plates, slips)) {
+      has_slipped(slips, plate)
+        and print(plates, slips) != print(plates, slips.replacing(plate, Position {}))
+    }
+  } by {
+    a_trace_comes_from_a_slip(plates, slips, plate)
+  }
+
+  prove Ink.all.any(plate => has_slipped(slips, plate))
 }
 
 proof fn a_trace_comes_from_a_slip(plates: Plates, slips: Layout, plate: Ink) {
@@ -59,7 +86,25 @@ pub fn is_within(layout: Layout, limit: Size) -> Bool {
   })
 }
 
-// Returns none if a plate has slipped too far, or a slip would leave no trace on the first proof.
+// A job is fair if there's a plate to put right, and each one leaves a trace on the first proof.
+fn is_fair(plates: Plates, slips: Layout, to_put_right: [Ink]) -> Bool {
+  parrot = artwork(plates)
+  first_proof = print(plates, slips)
+  not to_put_right.is_empty() and to_put_right.all(plate => has_trace(plate, parrot, first_proof))
+}
+
+// The plates aren't consulted, since they have ink that the player can't see.
+fn has_trace(plate: Ink, parrot: Picture, proof: Picture) -> Bool {
+  claim result == is_seen_to_slip(plate, parrot, proof)
+
+  for cell in 0..area {
+    if plainly_differ(plate, parrot[cell], proof[cell]) { return true }
+  }
+
+  false
+}
+
+// Returns none unless each of the four plates has left a trace, and none has slipped too far.
 pub fn Job.of(title: Str, plates: Plates, slips: Layout) -> Job? {
   // Nothing else is rejected.
   claim if result is none {
@@ -76,12 +121,9 @@ pub fn Job.of(title: Str, plates: Plates, slips: Layout) -> Job? {
     every plate: Ink { has_slipped(slips, plate) }
   }
 
-  if not is_within(slips, max_slip) { return none }
+  if not is_within(slips, max_slip) or not is_fair(plates, slips, Ink.all) { return none }
 
-  parrot = artwork(plates)
-  first_proof = print(plates, slips)
-  if not Ink.all.all(plate => has_trace(plate, parrot, first_proof)) { return none }
-
+  proof fair_slips_make_a_job(plates, slips)
   Job { title, plates, slips }
 }
 
@@ -96,37 +138,25 @@ pub fn Job.steadied(self, steady: Inks) -> Job? {
   claim if steady == Inks {} { result == self }
 
   // Nothing else is rejected.
-  claim if result is none {
-    wanted == Layout {} or any plate: Ink {
-      has_slipped(wanted, plate)
-        and not is_seen_to_slip(plate, artwork(@plates), print(@plates, wanted))
-    }
-  }
+  claim if result is none { not shows_every_slip(@plates, wanted) }
 
-  var slips = @slips
-  for plate in Ink.all {
-    if steady.has(plate) { slips = slips.replacing(plate, Position {}) }
-  }
-
-  prove slips == wanted
+  slips = line_up(@slips, steady)
   slipped = Ink.all.filter(plate => slips.of(plate) != Position {})
-  if slipped.is_empty() { return none }
+  if not is_fair(@plates, slips, slipped) { return none }
 
-  parrot = artwork(@plates)
-  first_proof = print(@plates, slips)
-  if not slipped.all(plate => has_trace(plate, parrot, first_proof)) { return none }
+  proof fair_slips_make_a_job(@plates, slips)
+  Job { ..self, slips }
+}
 
-  prove every plate: Ink {
-    if is_seen_to_slip(plate, parrot, first_proof) {
-      has_slipped(slips, plate)
-        and first_proof != print(@plates, slips.replacing(plate, Position {}))
-    }
-  } by {
-    a_trace_comes_from_a_slip(@plates, slips, plate)
+fn line_up(slips: Layout, steady: Inks) -> Layout {
+  claim result == with_steady(slips, steady)
+
+  var remaining = slips
+  for plate in Ink.all {
+    if steady.has(plate) { remaining = remaining.replacing(plate, Position {}) }
   }
 
-  prove is_seen_to_slip(slipped[0], parrot, first_proof)
-  Job { ..self, slips }
+  remaining
 }
 
 spec fn with_steady(slips: Layout, steady: Inks) -> Layout {
@@ -150,18 +180,6 @@ pub proof fn only_the_other_plates_need_moving(job: Job, steady: Inks, plate: In
   }
 }
 
-// A trace is a cell that plainly has the plate's ink in one picture, and plainly not in the other.
-// The plates aren't consulted, since they have ink that the player can't see.
-fn has_trace(plate: Ink, parrot: Picture, proof: Picture) -> Bool {
-  claim result == is_seen_to_slip(plate, parrot, proof)
-
-  for cell in 0..area {
-    if plainly_differ(plate, parrot[cell], proof[cell]) { return true }
-  }
-
-  false
-}
-
 pub fn Job.name(self) -> Str { @title }
 
 pub fn Job.parrot(self) -> Picture { artwork(@plates) }
@@ -176,7 +194,7 @@ pub fn Job.proof_with(self, settings: Layout) -> Picture {
 
 pub proof fn first_proof_is_a_misprint(job: Job) { claim job.proof_with(Layout {}) != job.parrot() }
 
-pub proof fn every_slip_leaves_a_trace(job: Job, plate: Ink) {
+pub proof fn fixing_any_slip_changes_the_proof(job: Job, plate: Ink) {
   require has_slipped(job.slips, plate)
   claim job.proof_with(Layout {}.replacing(plate, job.remedy().of(plate)))
     != job.proof_with(Layout {})
