@@ -34,13 +34,22 @@ type Spots = [Spot; 4]
 
 const untouched: Spots = [Spot {}; 4]
 
+// What the opening says of each level, and how many sheets it gives.
+table Terms  | farthest: Str | turned: Str    | turned_if_steady: Str | sheets: Int {
+  apprentice | "1 cell"      | "none has"     | "none has"            | 6
+  journeyman | "2 cells"     | "one has also" | "may have"            | 5
+  master     | "3 cells"     | "3 have also"  | "may have"            | 3
+}
+
 pub type Model {
   pub readonly input: Text = "",
   pub readonly output: Text = "",  // This starts at the line that names the job.
+  number: u64,
+  terms: Terms,
+  steady: List<Ink>,  // Each is here once, in the order of Ink.
+  bird: Text,
   plates: List<Inks>,
   answer: Spots,
-  stock: Int,
-  farewell: Text,
   moves: Spots = untouched,
   proofs: List<Spots> = [untouched],
   is_over: Bool = false,
@@ -48,68 +57,64 @@ pub type Model {
 
 // Returns none if the game isn't allowed to start.
 pub fn play(number: u64, level: Level, steady: [Ink], steps: [Step], ending: Ending) -> Model? {
-  var rng = random.new(number), answer = untouched
-  remedy = jobs.generate(number, level).remedy()
-  for at, fix in [remedy.red, remedy.yellow, remedy.blue, remedy.black] {
-    answer[at] = Spot { right: fix.right, down: fix.down, turns: fix.turns }
-  }
-
-  var lined_up = List<Text>(), options = "--job {number} --level {level.name}"
-  for at, plate in [Ink.red, Ink.yellow, Ink.blue, Ink.black] {
-    if not steady.has(plate) { continue }
-
-    answer[at] = Spot {}
-    lined_up.push(plate.name)
-    options.add(" --steady {plate.name}")
-  }
-
-  bird = birds.choose(edit rng)
-  var model = Model {
-    plates: bird.plates(),
-    answer,
-    stock: match level {
-      :apprentice => 6
-      :journeyman => 5
-      :master => 3
-    },
-    farewell: "To try this job again, start with {options}",
-  }
-
+  var model = Model(number, level, steady)
   if not model.shows_every_slip() { return none }
 
-  slips = match level {
-    :apprentice => "1 cell each way, and none has"
-    :journeyman => "2 cells each way, and one has also"
-    :master => "3 cells each way, and 3 have also"
-  }
-
-  other_slips = match level {
-    :apprentice => "1 cell each way, and none has"
-    :journeyman => "2 cells each way, and may have"
-    :master => "3 cells each way, and may have"
-  }
-
-  model.say("Job {number} ({level.name}): the {bird.plumage.title}.")
-  if steady.is_empty() {
-    model.say("Each plate has slipped up to {slips} turned.\n")
-  } else {
-    model.say("Already lined up: {lined_up.join(", ")}.")
-    model.say("Each other plate has slipped up to {other_slips} turned.\n")
-  }
-
-  model.say(model.sheet(0))
+  model.open()
   for step in steps { model.take_step(step) }
-  match ending {
-    :end_of_input => {}
-    :quit => model.input.add("quit\nhelp\n")
-    :give_up => {
-      model.input.add("give up\nhelp\n")
-      model.tell_answer()
+  model.end(ending)
+  model
+}
+
+fn Model.new(number: u64, level: Level, steady: [Ink]) -> Model {
+  var rng = random.new(number), answer = untouched
+  bird = birds.choose(edit rng)
+  remedy = jobs.generate(number, level).remedy()
+  for at, fix in [remedy.red, remedy.yellow, remedy.blue, remedy.black] {
+    if not steady.has(Ink.all[at]) {
+      answer[at] = Spot { right: fix.right, down: fix.down, turns: fix.turns }
     }
   }
 
-  model.say(model.farewell)
-  model
+  Model {
+    number,
+    terms: Terms.from_name(level.name) else panic("the model lacks this level"),
+    steady: [Ink.red, Ink.yellow, Ink.blue, Ink.black].filter(plate => steady.has(plate)),
+    bird: bird.plumage.title,
+    plates: bird.plates(),
+    answer,
+  }
+}
+
+fn Model.open(edit self) {
+  @say("Job {@number} ({@terms.name}): the {@bird}.")
+  slipped = "has slipped up to {@terms.farthest} each way"
+  if @steady.is_empty() {
+    @say("Each plate {slipped}, and {@terms.turned} turned.\n")
+  } else {
+    @say("Already lined up: {@steady.map(plate => plate.name).join(", ")}.")
+    @say("Each other plate {slipped}, and {@terms.turned_if_steady} turned.\n")
+  }
+
+  @say(@sheet(0))
+}
+
+fn Model.end(edit self, ending: Ending) {
+  match ending {
+    :end_of_input => {}
+    :quit => @input.add("quit\nhelp\n")
+    :give_up => {
+      @input.add("give up\nhelp\n")
+      @tell_answer()
+    }
+  }
+
+  @say_farewell()
+}
+
+fn Model.say_farewell(edit self) {
+  options = @steady.map(plate => " --steady {plate.name}").join("")
+  @say("To try this job again, start with --job {@number} --level {@terms.name}{options}")
 }
 
 // This is rule 3 of NOTES.md.
@@ -205,18 +210,18 @@ fn Model.pull_proof(edit self) {
   if @letters(@moves) == @parrot() {
     squawk = if used == 1 {
       "First pull!"
-    } else if used == @stock {
+    } else if used == @terms.sheets {
       "Close one!"
     } else {
       "Pretty Polly!"
     }
 
-    @say("\"{squawk} {squawk}\" You win, with {used} of {@stock} sheets used.")
+    @say("\"{squawk} {squawk}\" You win, with {used} of {@terms.sheets} sheets used.")
     @is_over = true
-  } else if used == @stock {
+  } else if used == @terms.sheets {
     @say("That was the last sheet. The parrot looks at you, more or less.")
     @tell_answer()
-    @say(@farewell)
+    @say_farewell()
     @is_over = true
   }
 }
@@ -342,7 +347,7 @@ fn Model.caption(self, number: Int) -> Text {
     if parrot[cell] != proof[cell] { wrong += 1 }
   }
 
-  sheets = (@stock + 1 - @proofs.size).with_noun("sheet", "sheets")
+  sheets = (@terms.sheets + 1 - @proofs.size).with_noun("sheet", "sheets")
   "   O = r+y   P = r+b   G = y+b   P = r+y+b   K = black over anything\n"
     + "{wrong.with_noun("cell is", "cells are")} wrong. You have {sheets} left."
 }
