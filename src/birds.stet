@@ -151,9 +151,15 @@ const tails: List<Stencil> = [
   },
 ]
 
-type Style = Int where 0 <= it <= 2
+type StencilNumber = Int where 0 <= it <= 2
 
-pub data Bird { plumage: Plumage, head: Style, wing: Style, tail: Style, faces_right: Bool }
+pub data Bird {
+  plumage: Plumage,
+  head: StencilNumber,
+  wing: StencilNumber,
+  tail: StencilNumber,
+  faces_right: Bool,
+}
 
 pub fn choose(edit rng: random.Rng) -> Bird {
   Bird {

@@ -5,7 +5,7 @@ import terminal
 import ./inks { Ink, Inks }
 import ./jobs { Level }
 import ./session { Session, UnfairJob }
-import ./view { Style }
+import ./view { Coloring }
 
 // The session's claims say when it may use a job's secrets, and nothing else may use them at all.
 claim never uses jobs.Job.remedy except [Session.answer]
@@ -26,7 +26,7 @@ Options is cli.Cli {
   level as "-l --level", job as "-j --job NUMBER", steady as "--steady PLATE"
 }
 
-fn choose_style(options: Options) -> Style {
+fn choose_coloring(options: Options) -> Coloring {
   has_colors = terminal.palette(:output) is :ansi256 | :true_color
   if has_colors and not options.plain { :colored } else { :plain }
 }
@@ -92,7 +92,7 @@ fn play(options: Options) {
 
   steady = Inks.of(options.steady)
   number = options.job else fresh_number(options.level, steady)
-  var session = Session(number, options.level, choose_style(options), steady), input = io.stdin()
+  var session = Session(number, options.level, choose_coloring(options), steady), input = io.stdin()
   say(session.opening())
 
   while input.read_line() is some(line) {

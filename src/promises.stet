@@ -79,7 +79,7 @@ spec fn shows_as_told(command: Command, earlier: Game, later: Session, reply: Re
       and shows_proof(later, number else later.game.latest(), reply)
     :wrong(number) => reply.text == later.inspect(number, :wrong)
     :filter(ink, number, turns) => reply.text == later.inspect(number, :filter(ink, turns))
-    :mixing_table => reply.text == view.mixing_table(later.style)
+    :mixing_table => reply.text == view.mixing_table(later.coloring)
     :help => reply.text == messages.help
     :quit => reply.text == later.farewell()
     :blank => reply.text is none
@@ -101,8 +101,8 @@ spec fn shows_through(lens: Lens, session: Session, number: Int, text: Str) -> B
   pictures = session.comparison(number)
   match lens {
     :look => text.starts_with(session.show_proof(number))
-    :wrong => text.starts_with(view.wrong_side_by_side(pictures, session.style))
-    :filter(ink, turns) => text == view.filter(pictures, ink, turns, session.style)
+    :wrong => text.starts_with(view.wrong_side_by_side(pictures, session.coloring))
+    :filter(ink, turns) => text == view.filter(pictures, ink, turns, session.coloring)
   }
 }
 
@@ -117,7 +117,7 @@ spec fn look_alike(a: Session, b: Session) -> Bool {
   a.number == b.number
     and a.level == b.level
     and a.steady == b.steady
-    and a.style == b.style
+    and a.coloring == b.coloring
     and a.game.stock == b.game.stock
     and a.game.settings == b.game.settings
     and a.game.pulled == b.game.pulled
@@ -148,7 +148,7 @@ pub proof fn studies_use_only_two_pictures(
   require 0 <= number < a.game.pulled.size and number < b.game.pulled.size
   require a.game.job.parrot() == b.game.job.parrot()
   require a.game.picture(number) == b.game.picture(number)
-  require a.style == b.style
+  require a.coloring == b.coloring
 
   claim a.inspect(number, :filter(ink, turns)) == b.inspect(number, :filter(ink, turns))
   claim if a.game.sheets_left() == b.game.sheets_left() {

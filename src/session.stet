@@ -8,9 +8,9 @@ import ./inks { Ink, Inks }
 import ./jobs { Level }
 import ./messages { explain_mistake, explain_refusal, list_settings, setting_line }
 import ./press { Layout, Picture, Position, QuarterTurns }
-import ./view { Comparison, Style }
+import ./view { Comparison, Coloring }
 
-pub type Session { game: Game, number: u64, level: Level, steady: Inks, style: Style }
+pub type Session { game: Game, number: u64, level: Level, steady: Inks, coloring: Coloring }
 
 // The job can't be played with these plates steady, since it would show no slip or would hide one.
 pub type UnfairJob { pub readonly number: u64 }
@@ -24,7 +24,7 @@ type Lens = look | wrong | filter(Ink, QuarterTurns)
 pub fn Session.new(
   number: u64,
   level: Level,
-  style: Style = :plain,
+  coloring: Coloring = :plain,
   steady: Inks = Inks {},
 ) -> Session {
   claim succeeds == (jobs.generate(number, level).steadied(steady) is not none)
@@ -41,7 +41,7 @@ pub fn Session.new(
   }
 
   job = jobs.generate(number, level).steadied(steady) else fail UnfairJob { number }
-  Session { game: Game(job, level.sheets), number, level, steady, style }
+  Session { game: Game(job, level.sheets), number, level, steady, coloring }
 }
 
 pub fn Session.opening(self) -> Text {
@@ -50,7 +50,7 @@ pub fn Session.opening(self) -> Text {
   claim before jobs.Job.proof_with(_, settings) { settings == @game.pulled[0] }
 
   introduction = messages.introduce_job(@number, @level, @steady, @game.job.name())
-  view.opening(introduction, @show_proof(0), @style)
+  view.opening(introduction, @show_proof(0), @coloring)
 }
 
 pub fn Session.answer(edit self, line: Str) -> Reply {
@@ -132,7 +132,7 @@ fn Session.obey(edit self, command: Command) -> Reply {
     :wrong(number) => Reply { text: @inspect(number, :wrong) }
     :filter(ink, number, turns) => Reply { text: @inspect(number, :filter(ink, turns)) }
     :settings => Reply { text: list_settings(@game.settings) }
-    :mixing_table => Reply { text: view.mixing_table(@style) }
+    :mixing_table => Reply { text: view.mixing_table(@coloring) }
     :help => Reply { text: messages.help }
     :give_up => Reply { text: @concede(), is_last: true }
     :quit => Reply { text: @farewell(), is_last: true }
@@ -149,9 +149,9 @@ fn Session.inspect(self, asked: Int?, lens: Lens) -> Text {
 
   pictures = @comparison(number)
   match lens {
-    :look => view.look(pictures, @game.pulled[number], @game.sheets_left(), @style)
-    :wrong => view.wrong(pictures, @game.sheets_left(), @style)
-    :filter(ink, turns) => view.filter(pictures, ink, turns, @style)
+    :look => view.look(pictures, @game.pulled[number], @game.sheets_left(), @coloring)
+    :wrong => view.wrong(pictures, @game.sheets_left(), @coloring)
+    :filter(ink, turns) => view.filter(pictures, ink, turns, @coloring)
   }
 }
 
@@ -168,9 +168,9 @@ fn Session.judge_proof(self) -> Reply {
 }
 
 fn Session.show_proof(self, number: Int) -> Text {
-  claim result.starts_with(view.side_by_side(@comparison(number), @style))
+  claim result.starts_with(view.side_by_side(@comparison(number), @coloring))
 
-  view.whole_proof(@comparison(number), @game.sheets_left(), @style)
+  view.whole_proof(@comparison(number), @game.sheets_left(), @coloring)
 }
 
 fn Session.comparison(self, number: Int) -> Comparison {

@@ -65,10 +65,10 @@ test "settings lists the player's own moves, whether or not they've been proofed
 }
 
 test "help and table repeat their parts of the opening" {
-  var session = Session(7, :journeyman, each(Style.all))
+  var session = Session(7, :journeyman, each(Coloring.all))
   mixtures = session.says("table")
   instructions = session.says("help")
-  expect mixtures == view.mixing_table(session.style)
+  expect mixtures == view.mixing_table(session.coloring)
   expect session.opening().contains("\n\n{mixtures}\n\n{instructions}\n\nJob 7")
   for command in ["red left", "blue cw", "proof", "look", "settings", "reset", "table", "give up"] {
     expect instructions.contains("\n  {command} ")

@@ -6,7 +6,7 @@ import ./press { Layout, Picture, Position, QuarterTurns, count_differences, sid
 import ./study { Drawing, Mark, count_plain_differences }
 
 // Color only tints the letters, so a player without it sees all of the same information.
-pub type Style = plain | colored
+pub type Coloring = plain | colored
 
 // A proof and its number, with the parrot that it should match.
 pub data Comparison { number: Int, parrot: Picture, proof: Picture }
@@ -24,27 +24,27 @@ table tint(shade: Shade) -> (Int, Int) {
 }
 
 // A cell is two columns wide, so that it's about square and a turned plate keeps its shape.
-fn draw_cell(shade: Shade, style: Style) -> Text {
+fn draw_cell(shade: Shade, coloring: Coloring) -> Text {
   (letter, background) = tint(shade)
-  match style {
+  match coloring {
     :plain => "{shade.letter} "
     :colored => "\u{1b}[38;5;{letter};48;5;{background}m{shade.letter} \u{1b}[0m"
   }
 }
 
-fn draw_mark(mark: Mark, style: Style) -> Text {
+fn draw_mark(mark: Mark, coloring: Coloring) -> Text {
   match mark {
-    :letter(shade) => draw_cell(shade, style)
+    :letter(shade) => draw_cell(shade, coloring)
     :unknown => "? "
     :blank => "  "
   }
 }
 
-pub fn opening(introduction: Str, first_proof: Str, style: Style) -> Text {
+pub fn opening(introduction: Str, first_proof: Str, coloring: Coloring) -> Text {
   """
     THE MISPRINTED PARROT
 
-    {mixing_table(style)}
+    {mixing_table(coloring)}
 
     {messages.help}
 
@@ -55,16 +55,16 @@ pub fn opening(introduction: Str, first_proof: Str, style: Style) -> Text {
 }
 
 // The table is worked out by the same function that prints the cells, so the two can't disagree.
-pub fn mixing_table(style: Style) -> Text {
+pub fn mixing_table(coloring: Coloring) -> Text {
   var lines: List<Text> = ["THE MIXING TABLE"]
-  for mixture in color_mixtures() { lines.push(table_row(mixture, recipe(mixture), style)) }
-  lines.push(table_row(Inks { black: true }, "black, alone or over any other inks", style))
+  for mixture in color_mixtures() { lines.push(table_row(mixture, recipe(mixture), coloring)) }
+  lines.push(table_row(Inks { black: true }, "black, alone or over any other inks", coloring))
   lines.join("\n")
 }
 
-fn table_row(mixture: Inks, description: Str, style: Style) -> Text {
+fn table_row(mixture: Inks, description: Str, coloring: Coloring) -> Text {
   shade = mix(mixture)
-  "  {draw_cell(shade, style)} {shade.name.pad_end(7)} {description}"
+  "  {draw_cell(shade, coloring)} {shade.name.pad_end(7)} {description}"
 }
 
 fn recipe(mixture: Inks) -> Text {
@@ -100,45 +100,50 @@ fn caption(pictures: Comparison, sheets_left: Int) -> Text {
 }
 
 // A proof as it comes off the press.
-pub fn whole_proof(pictures: Comparison, sheets_left: Int, style: Style) -> Text {
-  "{side_by_side(pictures, style)}\n{caption(pictures, sheets_left)}"
+pub fn whole_proof(pictures: Comparison, sheets_left: Int, coloring: Coloring) -> Text {
+  "{side_by_side(pictures, coloring)}\n{caption(pictures, sheets_left)}"
 }
 
-pub fn side_by_side(pictures: Comparison, style: Style) -> Text {
+pub fn side_by_side(pictures: Comparison, coloring: Coloring) -> Text {
   left = study.whole(pictures.parrot)
-  frame(left, heading(0), study.whole(pictures.proof), pictures.number, style)
+  frame(left, heading(0), study.whole(pictures.proof), pictures.number, coloring)
 }
 
 // The reply to `look`.
-pub fn look(pictures: Comparison, pulled_with: Layout, sheets_left: Int, style: Style) -> Text {
+pub fn look(
+  pictures: Comparison,
+  pulled_with: Layout,
+  sheets_left: Int,
+  coloring: Coloring,
+) -> Text {
   """
-    {whole_proof(pictures, sheets_left, style)}
+    {whole_proof(pictures, sheets_left, coloring)}
     It was pulled with:
     {messages.list_settings(pulled_with)}
     """
 }
 
 // The reply to `wrong`.
-pub fn wrong(pictures: Comparison, sheets_left: Int, style: Style) -> Text {
+pub fn wrong(pictures: Comparison, sheets_left: Int, coloring: Coloring) -> Text {
   """
-    {wrong_side_by_side(pictures, style)}
+    {wrong_side_by_side(pictures, coloring)}
     {caption(pictures, sheets_left)}
     {plain_differences(Ink.all, pictures.parrot, pictures.proof)}
     """
 }
 
-pub fn wrong_side_by_side(pictures: Comparison, style: Style) -> Text {
+pub fn wrong_side_by_side(pictures: Comparison, coloring: Coloring) -> Text {
   left = study.wrong_cells(pictures.parrot, pictures.proof)
   right = study.wrong_cells(pictures.proof, pictures.parrot)
-  frame(left, heading(0), right, pictures.number, style)
+  frame(left, heading(0), right, pictures.number, coloring)
 }
 
 // The reply to `filter`. The cells are compared as they're drawn, with the parrot turned.
-pub fn filter(pictures: Comparison, ink: Ink, turns: QuarterTurns, style: Style) -> Text {
+pub fn filter(pictures: Comparison, ink: Ink, turns: QuarterTurns, coloring: Coloring) -> Text {
   turned = press.turned(pictures.parrot, turns)
   left = study.one_ink(turned, ink)
   text = """
-    {frame(left, heading(turns), study.one_ink(pictures.proof, ink), pictures.number, style)}
+    {frame(left, heading(turns), study.one_ink(pictures.proof, ink), pictures.number, coloring)}
        {alone(ink).letter} = {ink.name}   . = no {ink.name}   ? = can't tell
     {plain_differences([ink], turned, pictures.proof)}
     """
@@ -156,7 +161,13 @@ fn heading(turns: QuarterTurns) -> Text {
 }
 
 // Draws a proof to the right of the parrot, in under 80 columns.
-fn frame(parrot: Drawing, parrot_title: Str, proof: Drawing, number: Int, style: Style) -> Text {
+fn frame(
+  parrot: Drawing,
+  parrot_title: Str,
+  proof: Drawing,
+  number: Int,
+  coloring: Coloring,
+) -> Text {
   ruler = List.filled_by(side, column => "{from_middle(column)} ").join("")
   var lines: List<Text> = [
     paired(" ", parrot_title.pad_end(2 * side), "PROOF {number}"),
@@ -165,7 +176,7 @@ fn frame(parrot: Drawing, parrot_title: Str, proof: Drawing, number: Int, style:
 
   for row in 0..side {
     label = "{from_middle(row)}"
-    lines.push(paired(label, draw_row(parrot, row, style), draw_row(proof, row, style)))
+    lines.push(paired(label, draw_row(parrot, row, coloring), draw_row(proof, row, coloring)))
   }
 
   lines.join("\n")
@@ -178,6 +189,6 @@ fn paired(label: Str, left: Str, right: Str) -> Text {
   "{label}  {left}   {label}  {right}".trim_end()
 }
 
-fn draw_row(drawing: Drawing, row: Int, style: Style) -> Text {
-  drawing[row * side..(row + 1) * side].map(mark => draw_mark(mark, style)).join("")
+fn draw_row(drawing: Drawing, row: Int, coloring: Coloring) -> Text {
+  drawing[row * side..(row + 1) * side].map(mark => draw_mark(mark, coloring)).join("")
 }

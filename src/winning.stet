@@ -30,7 +30,7 @@ proof fn other_replies_are_unlike_a_win(session: Session, command: Command) {
     :look(number) => is_unlike_a_win(session.inspect(number, :look))
     :wrong(number) => is_unlike_a_win(session.inspect(number, :wrong))
     :filter(ink, number, turns) => is_unlike_a_win(session.inspect(number, :filter(ink, turns)))
-    :mixing_table => is_unlike_a_win(view.mixing_table(session.style))
+    :mixing_table => is_unlike_a_win(view.mixing_table(session.coloring))
     else => true
   }
 
@@ -45,7 +45,7 @@ proof fn other_replies_are_unlike_a_win(session: Session, command: Command) {
       spec turned = press.turned(game.job.parrot(), turns)
       the_counts_are_unlike_a_win([ink], turned, game.picture(number else latest))
     }
-    :mixing_table => the_table_is_unlike_a_win(session.style)
+    :mixing_table => the_table_is_unlike_a_win(session.coloring)
     else => {}
   }
 }
@@ -72,4 +72,6 @@ proof fn the_counts_are_unlike_a_win(inks: [Ink], parrot: Picture, proof: Pictur
   claim is_unlike_a_win(view.plain_differences(inks, parrot, proof))
 }
 
-proof fn the_table_is_unlike_a_win(style: Style) { claim is_unlike_a_win(view.mixing_table(style)) }
+proof fn the_table_is_unlike_a_win(coloring: Coloring) {
+  claim is_unlike_a_win(view.mixing_table(coloring))
+}
