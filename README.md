@@ -120,4 +120,4 @@ The proofs are about what the game works out, and not about how it's put on the 
 - That each shade is tinted in the hue that it's named for, by xterm's palette, and that color changes no letter.
 - That every bird can be chosen, fits its plates and shows plenty of each ink.
 - That the generator finds a job, with or without steady plates, and uses all the distances and turns that its level allows.
-- That no luck is needed. test/reader.py reads only the screen, and wins 300 jobs with one sheet each, and 126 more games with steady plates. About one job in 10,000, or one in 5,000 with blue and black steady, has a first proof that fits more than one place for yellow. The reader wins four of those with two sheets at most.
+- That no luck is needed. test/reader.py reads only the screen, and wins 300 jobs with one sheet each, and 126 more games with steady plates. About one job in 10,000, or one in 5,000 with blue and black steady, has a first proof that fits more than one place for yellow. The reader wins three of those with two sheets at most.

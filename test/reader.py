@@ -135,10 +135,13 @@ for level in ["apprentice", "journeyman", "master"]:
                 assert play(job, level, steady) == (1, 1), f"{level} job {job} with {steady}"
 
 # About one job in 10,000 hides so much yellow that its first proof leaves a choice.
-assert play(14460, "apprentice") == (2, 1)
 assert play(150379, "journeyman") == (3, 2)
 assert play(22547, "master") == (2, 2)
 assert play(423080, "master") == (4, 2)
+
+# This job leaves a player no choice. Yellow's second fit is a half turn, which an apprentice's
+# opening rules out. The reader only counts it because it tries turns at every level.
+assert play(14460, "apprentice") == (2, 1)
 
 # The first shows no yellow at all, and the second's first draw of slips looks lined up.
 assert play(69812, "journeyman") == (1, 1)
