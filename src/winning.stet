@@ -64,7 +64,6 @@ proof fn the_settings_are_unlike_a_win(settings: Layout) {
   claim is_unlike_a_win(list_settings(settings))
 
   a_setting_is_unlike_a_win(settings, :black)
-  prove list_settings(settings).ends_with(setting_line(settings, :black))
 }
 
 proof fn the_counts_are_unlike_a_win(inks: [Ink], parrot: Picture, proof: Picture) {
